@@ -1,0 +1,14 @@
+# Notes
+
+## Open questions
+- The spec gives no pointer size. Pointers here are 64 bits with a 32-bit address, which leaves room for 4,064 MiB of memory and 255 seals. Does any runtime need more? That would take 128-bit pointers.
+- The spec doesn't say how a protected call returns. Since nothing else may open a sealed pointer, return pointers aren't sealed. A caller that distrusts its callee discards the return pointer, and passes a sealed pair of its own to be called back through.
+
+## Rules that must always hold
+1. My program can't read, write or run a byte outside the range of the pointer that it uses.
+2. A derived pointer never reaches beyond its parent's range, even after rounding, and never gains a permission.
+3. If I ask for exact bounds, I get exactly those or a trap.
+4. Nobody can forge a pointer. Overwriting any byte of a stored one with ordinary data clears its validity.
+5. A sealed pointer can be passed around, but only a protected call opens it.
+6. A fault names the instruction that caused it, and that instruction has changed nothing.
+7. No program bytes can crash or hang the program that hosts the processor.
