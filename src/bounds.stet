@@ -121,6 +121,10 @@ internal fn Bounds.compress(self) -> CompressedBounds {
 
 // Returns none if the range would leave the address space, as no genuine pointer's does.
 internal fn decompress(compressed: CompressedBounds, address: Address) -> Bounds? {
+  claim if result is some(range) { range.is_representable() and range.window_has(address) } by {
+    cases compressed >> 15
+  }
+
   length_code = compressed >> base_bits
   exponent = max(length_code >> fraction_bits, 1) - 1
   length = (length_code - (exponent << fraction_bits)) << exponent
