@@ -6,6 +6,7 @@ import ./pointer { Permission }
 pub data Overreach { address: Int, size: Int, bounds: Bounds }
 
 pub type Cause =
+  | not_a_pointer
   | out_of_bounds(Overreach)
   | missing_permission(Permission)
   | inexact_bounds(Bounds)
@@ -14,6 +15,7 @@ pub type Cause =
 pub Cause is Shown {
   fn text(self) -> Text {
     match self {
+      :not_a_pointer => "not a genuine pointer"
       :out_of_bounds(Overreach { address, size, bounds }) =>
         "out of bounds: {size.with_noun("byte", "bytes")} at {hex(address)}, outside {bounds}"
       :missing_permission(permission) => "the pointer has no permission to {permission.name}"

@@ -1,0 +1,118 @@
+// Memory, with one hidden tag bit for each 8-byte slot. Only storing a pointer sets a tag, and
+// every other write clears the tags of the slots that it touches.
+import ./bounds { Address, Length }
+import ./pointer { Pointer }
+import ./value { Value }
+
+pub const slot_size = 8
+
+// How many bytes of a number are loaded or stored.
+internal type Width = Int where it is 1 | 2 | 4 | 8
+
+// Bit n of tags[i] is the tag of slot 8 * i + n.
+internal type Memory { internal readonly bytes: List<u8>, tags: List<u8> }
+  where tags.size == (bytes.size + 63) / 64
+
+internal fn Memory.new(size: Length) -> Memory {
+  claim result.bytes.size == size
+  claim every slot: Size {
+    if result.has_slot(slot) { not result.is_tagged(slot) }
+  }
+
+  Memory { bytes: List.filled(size, u8(0)), tags: List.filled((size + 63) / 64, u8(0)) }
+}
+
+internal fn Memory.is_tagged(self, slot: Size) -> Bool { (@tags[slot >> 3] & tag_mask(slot)) != 0 }
+
+fn tag_mask(slot: Size) -> u8 { u8(1) << (slot & 7) }
+
+// Numbers are little-endian, and needn't be aligned. One of under 8 bytes is unsigned.
+internal fn Memory.load_number(self, at: Address, width: Width) -> Int {
+  require at + width <= @bytes.size
+
+  match width {
+    1 => Int(@bytes[at])
+    2 => Int(@bytes.load_le16(at))
+    4 => Int(@bytes.load_le32(at))
+    else => Int.wrap(@bytes.load_le64(at))
+  }
+}
+
+internal fn Memory.store_number(edit self, at: Address, width: Width, number: Int) {
+  require at + width <= @bytes.size
+  claim @only_lost_tags_in(old self, at, at + width)
+
+  match width {
+    1 => @bytes[at] = u8.wrap(number)
+    2 => @bytes.store_le16(at, u16.wrap(number))
+    4 => @bytes.store_le32(at, u32.wrap(number))
+    else => @bytes.store_le64(at, u64.wrap(number))
+  }
+
+  // An unaligned number can straddle two slots.
+  @clear_tag(at / slot_size)
+  @clear_tag((at + width - 1) / slot_size)
+}
+
+internal fn Memory.store_bytes(edit self, at: Address, contents: [u8]) {
+  require at + contents.size <= @bytes.size
+  claim @only_lost_tags_in(old self, at, at + contents.size)
+
+  if contents.is_empty() { return }
+  end = at + contents.size
+  @bytes[at..end].copy_from(contents)
+  for slot in at / slot_size..end.ceil_div(slot_size) {
+    invariant @only_lost_tags_in(old self, at, slot * slot_size)
+
+    @clear_tag(slot)
+  }
+}
+
+fn Memory.clear_tag(edit self, slot: Size) {
+  require slot * slot_size < @bytes.size
+  claim @only_lost_tags_in(old self, slot * slot_size, (slot + 1) * slot_size)
+
+  @tags[slot >> 3] &= ~tag_mask(slot)
+}
+
+internal fn Memory.load_slot(self, at: Address) -> Value {
+  require at % slot_size == 0, at + slot_size <= @bytes.size
+  claim (result is :pointer(_)) == @is_tagged(at / slot_size)
+
+  bits = @bytes.load_le64(at)
+  if not @is_tagged(at / slot_size) { return :number(Int.wrap(bits)) }
+  :pointer(Pointer.from_bits(bits) else panic("a tagged slot always holds a pointer's bits"))
+}
+
+internal fn Memory.store_slot(edit self, at: Address, stored: Value) {
+  require at % slot_size == 0, at + slot_size <= @bytes.size
+  claim @bytes.size == old @bytes.size
+  claim @load_slot(at) == stored
+  claim every slot: Size {
+    if @has_slot(slot) and slot != at / slot_size { @is_tagged(slot) == (old self).is_tagged(slot) }
+  }
+
+  match stored {
+    :number(number) => {
+      @bytes.store_le64(at, u64.wrap(number))
+      @clear_tag(at / slot_size)
+    }
+    :pointer(genuine) => {
+      proof pointer.bits_read_back(genuine)
+      @bytes.store_le64(at, genuine.bits())
+      @tags[(at / slot_size) >> 3] |= tag_mask(at / slot_size)
+    }
+  }
+}
+
+internal spec fn Memory.has_slot(self, slot: Int) -> Bool { 8 * slot < @bytes.size }
+
+// Each slot with a byte in start..end is untagged, and every other tag is as it was before.
+internal spec fn Memory.only_lost_tags_in(self, before: Memory, start: Int, end: Int) -> Bool {
+  @bytes.size == before.bytes.size and every slot: Size {
+    if @has_slot(slot) {
+      @is_tagged(slot)
+        == (before.is_tagged(slot) and max(start, 8 * slot) >= min(end, 8 * slot + 8))
+    }
+  }
+}

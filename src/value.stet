@@ -1,0 +1,18 @@
+import ./fault { Cause }
+import ./pointer { Pointer }
+
+// What a register or a slot of memory holds. The case is the hidden tag.
+pub type Value = number(Int) | pointer(Pointer)
+
+// What arithmetic sees, which for a pointer is its address.
+pub fn Value.as_number(self) -> Int {
+  match self {
+    :number(number) => number
+    :pointer(genuine) => genuine.address
+  }
+}
+
+pub fn Value.as_pointer(self) -> Pointer fails Cause {
+  :pointer(genuine) = self else fail :not_a_pointer
+  genuine
+}
