@@ -1,0 +1,43 @@
+fn listing(source: Str) -> List<Text> {
+  assemble(source).load_le64s(word => "{Instruction.decode(word) else panic("not an instruction")}")
+}
+
+test "a label is the distance from the instruction that names it" {
+  source = """
+    ; a comment: with a colon
+    again:
+      sub r1, r1, 1
+      beq r1, r0, done  ; forward
+      jump again
+    done: halt r1
+    """
+  expect listing(source) == ["sub r1, r1, 1", "beq r1, r0, 16", "jump -16", "halt r1"]
+}
+
+test "spacing is free, and numbers can be hexadecimal" {
+  expect listing("set\tr1,r2+0x10\r\n set r1 , r2-1\nset r1, -0x80000000")
+    == ["set r1, r2 + 16", "set r1, r2 - 1", "set r1, -2147483648"]
+}
+
+test "an instruction's text assembles to the same instruction" (original: Instruction) {
+  expect listing("{original}") == ["{original}"]
+}
+
+test "a mistake is reported with its line" {
+  (line, message) = each(
+    ("fly r1", "`fly` isn't an instruction"),
+    ("halt", "halt takes 1 operand"),
+    ("add r1, r2", "add takes 3 operands"),
+    ("halt r32", "`r32` isn't one of the registers r0 to r31"),
+    ("set r1, 0x80000000", "`0x80000000` isn't a signed 32-bit number"),
+    ("set r1, r2 + r3", "`+ r3` isn't a signed 32-bit number"),
+    ("r1: halt r1", "`r1` can't be a label"),
+    ("start:", "the label `start` is already defined"),
+    ("jump away", "there's no label `away`"),
+  )
+  expect assemble("start:\n{line}") fails error and "{error}" == "line 2: {message}"
+}
+
+test "any text is assembled or refused" (source: Text) {
+  expect (assemble(source) catch _ { return }).size % 8 == 0
+}
