@@ -11,6 +11,10 @@ pub type Cause =
   | missing_permission(Permission)
   | inexact_bounds(Bounds)
   | unrepresentable_address(Int)
+  | misaligned(Int)
+  | no_such_memory(Int)  // Only a pointer that the host took from a larger machine can cause this.
+  | illegal_instruction(u64)
+  | division_by_zero
 
 pub Cause is Shown {
   fn text(self) -> Text {
@@ -21,8 +25,19 @@ pub Cause is Shown {
       :missing_permission(permission) => "the pointer has no permission to {permission.name}"
       :inexact_bounds(bounds) => "the bounds {bounds} can't be represented exactly"
       :unrepresentable_address(address) => "{hex(address)} is too far from the pointer's bounds"
+      :misaligned(address) => "{hex(address)} isn't a multiple of 8"
+      :no_such_memory(address) => "the access at {hex(address)} goes past the end of memory"
+      :illegal_instruction(word) => "0x{word.hex(16)} isn't an instruction"
+      :division_by_zero => "division by zero"
     }
   }
+}
+
+// The instruction at `pc` trapped, and changed nothing.
+pub data Fault { pc: Int, cause: Cause }
+
+pub Fault is Shown {
+  fn text(self) -> Text { "fault at {hex(@pc)}: {@cause}" }
 }
 
 fn hex(address: Int) -> Text { "0x{u64.wrap(address).hex(1)}" }

@@ -1,7 +1,8 @@
 // Memory, with one hidden tag bit for each 8-byte slot. Only storing a pointer sets a tag, and
 // every other write clears the tags of the slots that it touches.
 import ./bounds { Address, Length }
-import ./pointer { Pointer }
+import ./fault { Cause }
+import ./pointer { Permission, Pointer }
 import ./value { Value }
 
 pub const slot_size = 8
@@ -20,6 +21,31 @@ internal fn Memory.new(size: Length) -> Memory {
   }
 
   Memory { bytes: List.filled(size, u8(0)), tags: List.filled((size + 63) / 64, u8(0)) }
+}
+
+// Returns the address of the `size` bytes at `offset` from a pointer, if it may be used on them.
+internal fn Memory.locate(
+  self,
+  through: Pointer,
+  permission: Permission,
+  offset: Int,
+  size: Int,
+) -> Address fails Cause {
+  at = through.authorize(permission, offset, size)
+  if at > @bytes.size - size { fail :no_such_memory(at) }
+  at
+}
+
+// Like `locate`, for a whole slot.
+internal fn Memory.locate_slot(
+  self,
+  through: Pointer,
+  permission: Permission,
+  offset: Int,
+) -> Address fails Cause {
+  at = @locate(through, permission, offset, slot_size)
+  if at % slot_size != 0 { fail :misaligned(at) }
+  at
 }
 
 internal fn Memory.is_tagged(self, slot: Size) -> Bool { (@tags[slot >> 3] & tag_mask(slot)) != 0 }

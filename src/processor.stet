@@ -1,0 +1,126 @@
+// The registers, and the loop that runs instructions. Each instruction makes all of its checks
+// before it changes anything, which is what keeps faults precise.
+import ./bounds { Address, Bounds }
+import ./fault { Cause, Fault, Overreach }
+import ./instruction { Instruction, Register, instruction_size, register_count }
+import ./memory { Memory }
+import ./pointer { Permission, Pointer }
+import ./value { Value }
+
+// How a run ended. A program that's out of steps carries on when it's run again.
+pub type Outcome = halted(Value) | faulted(Fault) | out_of_steps
+
+internal type Processor {
+  internal readonly registers: [Value; register_count] = [:number(0); register_count],
+  // The pointer that the running code was entered through. Its bounds limit fetches and branches.
+  code: Pointer,
+  internal readonly pc: Address,
+  internal readonly steps: Int = 0,
+}
+
+// A processor that has no code, and so faults at once.
+internal fn Processor.idle() -> Processor {
+  Processor { code: Pointer.root(Bounds { base: 0, top: 0 }, 0), pc: 0 }
+}
+
+// A processor that's about to run the instruction at `entry`, with the arguments in r1 and up.
+internal fn Processor.new(memory: Memory, entry: Pointer, arguments: [Value]) -> Processor
+    fails Cause {
+  require arguments.size < register_count
+
+  var started = Processor { code: entry, pc: memory.locate_slot(entry, :execute, 0) }
+  for index, argument in arguments { started.registers[index + 1] = argument }
+  started
+}
+
+internal fn Processor.run(edit self, edit memory: Memory, max_steps: Size) -> Outcome {
+  for _ in 0..max_steps {
+    next = @step(edit memory) catch cause { return :faulted(Fault { pc: @pc, cause }) }
+    match next {
+      :go_to(pc) => @pc = pc
+      :halt(register) => return :halted(@registers[register])
+    }
+
+    @steps += 1
+  }
+
+  :out_of_steps
+}
+
+type Next = go_to(Address) | halt(Register)
+
+fn Processor.step(edit self, edit memory: Memory) -> Next fails Cause {
+  Instruction { opcode, x, y, z, immediate } = @fetch(memory)
+  n = @number(z) +% Int(immediate)
+
+  match opcode {
+    :halt => return :halt(x)
+    :move => @set(x, @registers[y])
+    :set => @set(x, :number(n))
+
+    :add => @set(x, :number(@number(y) +% n))
+    :sub => @set(x, :number(@number(y) -% n))
+    :mul => @set(x, :number(@number(y) *% n))
+    :div => @set(x, :number(quotient(@number(y), n)))
+    :divu => @set(x, :number(unsigned_quotient(@number(y), n)))
+    :rem => @set(x, :number(@number(y) -% quotient(@number(y), n) *% n))
+    :remu => @set(x, :number(@number(y) -% unsigned_quotient(@number(y), n) *% n))
+    :bit_and => @set(x, :number(@number(y) & n))
+    :bit_or => @set(x, :number(@number(y) | n))
+    :bit_xor => @set(x, :number(@number(y) ^ n))
+    :shl => @set(x, :number(@number(y) <<% (n & 63)))
+    :shr => @set(x, :number(Int.wrap(@unsigned(y) >> (n & 63))))
+    :sar => @set(x, :number(@number(y) >> (n & 63)))
+
+    :beq => if @number(x) == @number(y) { return @branch(n) }
+    :bne => if @number(x) != @number(y) { return @branch(n) }
+    :blt => if @number(x) < @number(y) { return @branch(n) }
+    :bge => if @number(x) >= @number(y) { return @branch(n) }
+    :bltu => if @unsigned(x) < @unsigned(y) { return @branch(n) }
+    :bgeu => if @unsigned(x) >= @unsigned(y) { return @branch(n) }
+    :jump => return @branch(n)
+  }
+
+  :go_to(@pc + instruction_size)
+}
+
+fn Processor.fetch(self, memory: Memory) -> Instruction fails Cause {
+  word = memory.bytes.le64(@in_code(@pc)) else fail :no_such_memory(@pc)
+  Instruction.decode(word) else fail :illegal_instruction(word)
+}
+
+// The target is checked here as well as at its fetch, so that the fault names the branch.
+fn Processor.branch(self, distance: Int) -> Next fails Cause {
+  target = @in_code(distance +% @pc)
+  if target % instruction_size != 0 { fail :misaligned(target) }
+  :go_to(target)
+}
+
+fn Processor.in_code(self, address: Int) -> Address fails Cause {
+  if not @code.bounds.covers(address, instruction_size) {
+    fail :out_of_bounds(Overreach { address, size: instruction_size, bounds: @code.bounds })
+  }
+
+  address
+}
+
+fn Processor.number(self, register: Register) -> Int { @registers[register].as_number() }
+
+fn Processor.unsigned(self, register: Register) -> u64 { u64.wrap(@number(register)) }
+
+// r0 is always 0.
+fn Processor.set(edit self, register: Register, content: Value) {
+  if register != 0 { @registers[register] = content }
+}
+
+fn quotient(dividend: Int, divisor: Int) -> Int fails Cause {
+  if divisor == 0 { fail :division_by_zero }
+
+  // The lowest number over -1 wraps, like any other result that's too large.
+  if divisor == -1 { 0 -% dividend } else { dividend / divisor }
+}
+
+fn unsigned_quotient(dividend: Int, divisor: Int) -> Int fails Cause {
+  if divisor == 0 { fail :division_by_zero }
+  Int.wrap(u64.wrap(dividend) / u64.wrap(divisor))
+}
