@@ -1,0 +1,109 @@
+// A processor and its memory, as the host sees them. The host hands out the first pointers, and a
+// program can only derive others from those.
+import ./bounds { Address, Bounds, Length, alignment_for, padded_length }
+import ./fault { Cause }
+import ./instruction { Register, register_count }
+import ./memory { Memory, slot_size }
+import ./pointer { Permission, Pointer }
+import ./processor { Outcome, Processor }
+import ./value { Value }
+
+// Nothing is allocated at address 0, so a program can use the number 0 for null.
+const first_address = slot_size
+
+pub type Machine { cpu: Processor, ram: Memory, next_free: Address }
+
+pub data OutOfMemory { size: Size }
+
+pub OutOfMemory is Shown {
+  fn text(self) -> Text {
+    "the machine has no room for {@size.with_noun("byte", "bytes")}"
+  }
+}
+
+pub fn Machine.new(memory_size: Length) -> Machine {
+  Machine { cpu: Processor.idle(), ram: Memory.new(memory_size), next_free: first_address }
+}
+
+// A machine that's just large enough to allocate objects of these sizes, in this order.
+pub fn Machine.with_room_for(sizes: [Size]) -> Machine fails OutOfMemory {
+  var end: Address = first_address
+  for size in sizes { end = place(size, end, bounds.max_address).top }
+  Machine.new(end)
+}
+
+// Finds exact bounds for an object between `start` and `limit`. A large one is aligned and padded,
+// since rounding its bounds instead would let it reach its neighbors.
+fn place(size: Size, start: Address, limit: Size) -> Bounds fails OutOfMemory {
+  length = Length.of(size) else fail OutOfMemory { size }
+  base = start.round_up(max(alignment_for(length), slot_size))
+  top = Address.of(base + padded_length(length)) else fail OutOfMemory { size }
+  if top > limit { fail OutOfMemory { size } }
+  Bounds { base, top }
+}
+
+// Returns a pointer that can load and store at least `size` zeroed bytes, which no earlier
+// allocation reaches. They're never freed. A program can run what it writes to executable ones.
+pub fn Machine.allocate(edit self, size: Size, is_executable: Bool = false) -> Pointer
+    fails OutOfMemory {
+  claim if succeeds {
+    old @next_free <= result.bounds.base
+      and result.bounds.base + size <= result.bounds.top
+      and result.bounds.top == @next_free
+  } else {
+    @next_free == old @next_free
+  }
+
+  range = place(size, @next_free, @ram.bytes.size)
+  @next_free = range.top
+  execute = if is_executable { Permission.execute.mask } else { 0 }
+  Pointer.root(range, Permission.load.mask | Permission.store.mask | execute)
+}
+
+// Copies a program into memory, and returns a pointer that can only run it.
+pub fn Machine.load_program(edit self, program: [u8]) -> Pointer fails OutOfMemory {
+  code = @allocate(program.size, is_executable: true)
+  @ram.store_bytes(code.address, program)
+  code.restricted(Permission.execute.mask)
+}
+
+// Gets ready to run from `entry`, with the arguments in r1 and up, and 0 in the other registers.
+// Memory stays as it is.
+pub fn Machine.start(edit self, entry: Pointer, arguments: [Value]) fails Cause {
+  require arguments.size < register_count
+
+  @cpu = Processor.new(@ram, entry, arguments)
+}
+
+// Runs at most `max_steps` instructions. After a halt or a fault, `pc` is still at that
+// instruction.
+pub fn Machine.run(edit self, max_steps: Size) -> Outcome { @cpu.run(edit @ram, max_steps) }
+
+pub fn Machine.register(self, number: Register) -> Value { @cpu.registers[number] }
+
+// The address of the next instruction.
+pub fn Machine.pc(self) -> Address { @cpu.pc }
+
+// How many instructions have run since `start`, not counting one that halted or faulted.
+pub fn Machine.steps(self) -> Int { @cpu.steps }
+
+// The host reaches memory through pointers too, with the same checks as a program.
+
+pub fn Machine.load_bytes(self, through: Pointer, offset: Int, size: Size) -> List<u8> fails Cause {
+  at = @ram.locate(through, :load, offset, size)
+  copy @ram.bytes[at..at + size]
+}
+
+pub fn Machine.store_bytes(edit self, through: Pointer, offset: Int, contents: [u8]) fails Cause {
+  at = @ram.locate(through, :store, offset, contents.size)
+  @ram.store_bytes(at, contents)
+}
+
+pub fn Machine.load_slot(self, through: Pointer, offset: Int) -> Value fails Cause {
+  @ram.load_slot(@ram.locate_slot(through, :load, offset))
+}
+
+pub fn Machine.store_slot(edit self, through: Pointer, offset: Int, stored: Value) fails Cause {
+  at = @ram.locate_slot(through, :store, offset)
+  @ram.store_slot(at, stored)
+}

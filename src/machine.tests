@@ -1,0 +1,62 @@
+import ./assembler { assemble }
+import ./fault { Fault }
+
+test "allocations are large enough, and never overlap" (sizes: [u16]) {
+  var machine = Machine.with_room_for(sizes.map(size => Size(size))), end = 1
+  for size in sizes {
+    range = machine.allocate(size).bounds
+    expect range.base >= end and range.base % 8 == 0 and range.length() >= size
+    end = range.top
+  }
+
+  expect machine.allocate(1) fails OutOfMemory { size: 1 }
+}
+
+test "an allocation that's too large is refused, and uses up nothing" {
+  var machine = Machine.new(64)
+  expect machine.allocate(each(57, bounds.max_address, 1 << 50)) fails OutOfMemory { .. }
+  expect machine.allocate(56).bounds == Bounds { base: 8, top: 64 }
+}
+
+test "the host's accesses are checked, and its data clears tags too" {
+  var machine = Machine.new(64)
+  area = machine.allocate(16)
+  machine.store_slot(area, 8, :pointer(area))
+  expect machine.store_bytes(area, 15, "ab") fails :out_of_bounds(_)
+  expect machine.load_slot(area, 4) fails :misaligned(12)
+  expect machine.load_slot(area, 8) == :pointer(area)
+
+  machine.store_bytes(area, 7, "ab")
+  expect machine.load_bytes(area, 7, 2) == ['a', 'b']
+  expect machine.load_slot(area, 8) is :number(_)
+}
+
+test "a program can't be read or changed, and data can't be run" {
+  var machine = Machine.new(64)
+  code = machine.load_program(assemble("halt r0"))
+  area = machine.allocate(8)
+  expect machine.load_bytes(code, 0, 1) fails :missing_permission(:load)
+  expect machine.store_bytes(code, 0, "a") fails :missing_permission(:store)
+  expect machine.start(area, []) fails :missing_permission(:execute)
+}
+
+test "a pointer from a larger machine can't reach past the end of memory" {
+  var large = Machine.new(128)
+  expect Machine.new(64).load_bytes(large.allocate(100), 0, 57) fails :no_such_memory(8)
+}
+
+test "a program that's out of steps carries on where it stopped" {
+  var machine = Machine.new(64)
+  entry = machine.load_program(assemble("add r1, r1, 1\nadd r1, r1, 1\nhalt r1"))
+  machine.start(entry, [:number(40)])
+  expect machine.run(0) == :out_of_steps
+  expect machine.run(1) == :out_of_steps
+  expect machine.register(1) == :number(41) and machine.pc() == entry.address + 8
+  for _ in 0..2 { expect machine.run(9) == :halted(:number(42)) }
+  expect machine.steps() == 2
+}
+
+test "a machine that wasn't started faults" {
+  var machine = Machine.new(each(0, 64))
+  expect machine.run(1) is :faulted(Fault { pc: 0, cause: :out_of_bounds(_) })
+}

@@ -1,0 +1,20 @@
+test "program bytes give a result" {
+  program: [u8] = [0x03, 1, 0, 0, 42, 0, 0, 0, 0x01, 1, 0, 0, 0, 0, 0, 0]
+  expect assemble("set r1, 42\nhalt r1") == program
+  expect run(program, 0, 2) == :halted(:number(42))
+  expect run(program, 0, 1) == :out_of_steps
+}
+
+test "a program that's cut short faults where it ends" {
+  (size, pc) = each((0, 8), (7, 8), (8, 16), (15, 16))
+  outcome = run(assemble("set r1, 42\nhalt r1")[..size], 64, 9)
+  expect outcome is :faulted(trap) and trap.pc == pc and trap.cause is :out_of_bounds(_)
+}
+
+test "zeroed bytes aren't a program" {
+  expect run([0; 8], 0, 9) == :faulted(Fault { pc: 8, cause: :illegal_instruction(0) })
+}
+
+test "more data than a machine can hold is refused" {
+  expect run(assemble("halt r0"), max_memory_size, 9) fails OutOfMemory { .. }
+}
