@@ -10,32 +10,55 @@ pub type Register = u8 where it < register_count
 pub type Operand = x | y | n
 
 // No opcode is 0, so running into zeroed memory traps.
-pub table Opcode | code: u8 | operands: [Operand] {
-  halt           | 0x01     | [:x]
-  move           | 0x02     | [:x, :y]
-  set            | 0x03     | [:x, :n]
+pub table Opcode  | code: u8 | operands: [Operand] {
+  halt            | 0x01     | [:x]
+  move            | 0x02     | [:x, :y]
+  set             | 0x03     | [:x, :n]
 
-  add            | 0x10     | [:x, :y, :n]
-  sub            | 0x11     | [:x, :y, :n]
-  mul            | 0x12     | [:x, :y, :n]
-  div            | 0x13     | [:x, :y, :n]
-  divu           | 0x14     | [:x, :y, :n]
-  rem            | 0x15     | [:x, :y, :n]
-  remu           | 0x16     | [:x, :y, :n]
-  bit_and        | 0x17     | [:x, :y, :n]
-  bit_or         | 0x18     | [:x, :y, :n]
-  bit_xor        | 0x19     | [:x, :y, :n]
-  shl            | 0x1a     | [:x, :y, :n]
-  shr            | 0x1b     | [:x, :y, :n]
-  sar            | 0x1c     | [:x, :y, :n]
+  add             | 0x10     | [:x, :y, :n]
+  sub             | 0x11     | [:x, :y, :n]
+  mul             | 0x12     | [:x, :y, :n]
+  div             | 0x13     | [:x, :y, :n]
+  divu            | 0x14     | [:x, :y, :n]
+  rem             | 0x15     | [:x, :y, :n]
+  remu            | 0x16     | [:x, :y, :n]
+  bit_and         | 0x17     | [:x, :y, :n]
+  bit_or          | 0x18     | [:x, :y, :n]
+  bit_xor         | 0x19     | [:x, :y, :n]
+  shl             | 0x1a     | [:x, :y, :n]
+  shr             | 0x1b     | [:x, :y, :n]
+  sar             | 0x1c     | [:x, :y, :n]
 
-  beq            | 0x20     | [:x, :y, :n]
-  bne            | 0x21     | [:x, :y, :n]
-  blt            | 0x22     | [:x, :y, :n]
-  bge            | 0x23     | [:x, :y, :n]
-  bltu           | 0x24     | [:x, :y, :n]
-  bgeu           | 0x25     | [:x, :y, :n]
-  jump           | 0x26     | [:n]
+  beq             | 0x20     | [:x, :y, :n]
+  bne             | 0x21     | [:x, :y, :n]
+  blt             | 0x22     | [:x, :y, :n]
+  bge             | 0x23     | [:x, :y, :n]
+  bltu            | 0x24     | [:x, :y, :n]
+  bgeu            | 0x25     | [:x, :y, :n]
+  jump            | 0x26     | [:n]
+
+  load8           | 0x30     | [:x, :y, :n]
+  load16          | 0x31     | [:x, :y, :n]
+  load32          | 0x32     | [:x, :y, :n]
+  load64          | 0x33     | [:x, :y, :n]
+  load_slot       | 0x34     | [:x, :y, :n]
+  store8          | 0x38     | [:x, :y, :n]
+  store16         | 0x39     | [:x, :y, :n]
+  store32         | 0x3a     | [:x, :y, :n]
+  store64         | 0x3b     | [:x, :y, :n]
+  store_slot      | 0x3c     | [:x, :y, :n]
+
+  offset          | 0x40     | [:x, :y, :n]
+  narrow          | 0x41     | [:x, :y, :n]
+  narrow_exact    | 0x42     | [:x, :y, :n]
+  restrict        | 0x43     | [:x, :y, :n]
+
+  get_tag         | 0x50     | [:x, :y]
+  get_base        | 0x51     | [:x, :y]
+  get_length      | 0x52     | [:x, :y]
+  get_permissions | 0x53     | [:x, :y]
+  padded_length   | 0x58     | [:x, :n]
+  alignment_for   | 0x59     | [:x, :n]
 }
 
 const opcode_by_code: [Opcode?; 256] = index_opcodes()

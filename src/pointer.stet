@@ -10,7 +10,9 @@ pub table Permission | mask: Permissions {
 }
 
 // A set of permissions, as the sum of their masks.
-pub type Permissions = u8 where it < 16
+pub type Permissions = u8 where it <= all_permissions
+
+pub const all_permissions = 15
 
 // A pointer is kept decompressed, so that checking an access takes two comparisons. The claim says
 // that it can always be compressed again.

@@ -1,10 +1,10 @@
 // The registers, and the loop that runs instructions. Each instruction makes all of its checks
 // before it changes anything, which is what keeps faults precise.
-import ./bounds { Address, Bounds }
+import ./bounds { Address, Bounds, Length }
 import ./fault { Cause, Fault, Overreach }
 import ./instruction { Instruction, Register, instruction_size, register_count }
-import ./memory { Memory }
-import ./pointer { Permission, Pointer }
+import ./memory { Memory, Width }
+import ./pointer { Permission, Pointer, all_permissions }
 import ./value { Value }
 
 // How a run ended. A program that's out of steps carries on when it's run again.
@@ -79,6 +79,29 @@ fn Processor.step(edit self, edit memory: Memory) -> Next fails Cause {
     :bltu => if @unsigned(x) < @unsigned(y) { return @branch(n) }
     :bgeu => if @unsigned(x) >= @unsigned(y) { return @branch(n) }
     :jump => return @branch(n)
+
+    :load8 => @set(x, @load(memory, y, n, 1))
+    :load16 => @set(x, @load(memory, y, n, 2))
+    :load32 => @set(x, @load(memory, y, n, 4))
+    :load64 => @set(x, @load(memory, y, n, 8))
+    :load_slot => @set(x, memory.load_slot(memory.locate_slot(@pointer(y), :load, n)))
+    :store8 => @store(edit memory, y, n, 1, @number(x))
+    :store16 => @store(edit memory, y, n, 2, @number(x))
+    :store32 => @store(edit memory, y, n, 4, @number(x))
+    :store64 => @store(edit memory, y, n, 8, @number(x))
+    :store_slot => memory.store_slot(memory.locate_slot(@pointer(y), :store, n), @registers[x])
+
+    :offset => @set(x, :pointer(@pointer(y).offset_by(n)))
+    :narrow => @set(x, :pointer(@pointer(y).narrowed(n)))
+    :narrow_exact => @set(x, :pointer(@pointer(y).narrowed_exactly(n)))
+    :restrict => @set(x, :pointer(@pointer(y).restricted(u8(n & all_permissions))))
+
+    :get_tag => @set(x, :number(Int(@registers[y] is :pointer(_))))
+    :get_base => @set(x, :number(@pointer(y).bounds.base))
+    :get_length => @set(x, :number(@pointer(y).bounds.length()))
+    :get_permissions => @set(x, :number(@pointer(y).permissions))
+    :padded_length => @set(x, :number(bounds.padded_length(checked_length(n))))
+    :alignment_for => @set(x, :number(bounds.alignment_for(checked_length(n))))
   }
 
   :go_to(@pc + instruction_size)
@@ -104,6 +127,26 @@ fn Processor.in_code(self, address: Int) -> Address fails Cause {
   address
 }
 
+fn Processor.load(self, memory: Memory, through: Register, offset: Int, width: Width) -> Value
+    fails Cause {
+  :number(memory.load_number(memory.locate(@pointer(through), :load, offset, width), width))
+}
+
+fn Processor.store(
+  self,
+  edit memory: Memory,
+  through: Register,
+  offset: Int,
+  width: Width,
+  number: Int,
+) fails Cause {
+  memory.store_number(memory.locate(@pointer(through), :store, offset, width), width, number)
+}
+
+fn Processor.pointer(self, register: Register) -> Pointer fails Cause {
+  @registers[register].as_pointer()
+}
+
 fn Processor.number(self, register: Register) -> Int { @registers[register].as_number() }
 
 fn Processor.unsigned(self, register: Register) -> u64 { u64.wrap(@number(register)) }
@@ -111,6 +154,12 @@ fn Processor.unsigned(self, register: Register) -> u64 { u64.wrap(@number(regist
 // r0 is always 0.
 fn Processor.set(edit self, register: Register, content: Value) {
   if register != 0 { @registers[register] = content }
+}
+
+// No object can be longer than the address space.
+fn checked_length(size: Int) -> Length fails Cause {
+  address_space = Bounds { base: 0, top: bounds.max_address }
+  Length.of(size) else fail :out_of_bounds(Overreach { address: 0, size, bounds: address_space })
 }
 
 fn quotient(dividend: Int, divisor: Int) -> Int fails Cause {
