@@ -36,6 +36,10 @@ pub table Opcode  | code: u8 | operands: [Operand] {
   bltu            | 0x24     | [:x, :y, :n]
   bgeu            | 0x25     | [:x, :y, :n]
   jump            | 0x26     | [:n]
+  jump_to         | 0x27     | [:y]
+  call            | 0x28     | [:x, :n]
+  call_to         | 0x29     | [:x, :y]
+  point_to        | 0x2a     | [:x, :n]
 
   load8           | 0x30     | [:x, :y, :n]
   load16          | 0x31     | [:x, :y, :n]

@@ -79,6 +79,14 @@ fn Processor.step(edit self, edit memory: Memory) -> Next fails Cause {
     :bltu => if @unsigned(x) < @unsigned(y) { return @branch(n) }
     :bgeu => if @unsigned(x) >= @unsigned(y) { return @branch(n) }
     :jump => return @branch(n)
+    :jump_to => return @enter(memory, @pointer(y), link: 0)
+    :call => {
+      next = @branch(n)
+      @set(x, @code_at(instruction_size))
+      return next
+    }
+    :call_to => return @enter(memory, @pointer(y), link: x)
+    :point_to => @set(x, @code_at(n))
 
     :load8 => @set(x, @load(memory, y, n, 1))
     :load16 => @set(x, @load(memory, y, n, 2))
@@ -117,6 +125,19 @@ fn Processor.branch(self, distance: Int) -> Next fails Cause {
   target = @in_code(distance +% @pc)
   if target % instruction_size != 0 { fail :misaligned(target) }
   :go_to(target)
+}
+
+// Continues at a pointer, whose bounds then limit the running code. `link` gets the way back.
+fn Processor.enter(edit self, memory: Memory, target: Pointer, link: Register) -> Next fails Cause {
+  pc = memory.locate_slot(target, :execute, 0)
+  @set(link, @code_at(instruction_size))
+  @code = target
+  :go_to(pc)
+}
+
+// A pointer into the running code, at a distance from this instruction.
+fn Processor.code_at(self, distance: Int) -> Value fails Cause {
+  :pointer(@code.offset_by(distance +% (@pc - @code.address)))
 }
 
 fn Processor.in_code(self, address: Int) -> Address fails Cause {
