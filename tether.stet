@@ -25,6 +25,8 @@ pub type Permissions = pointer.Permissions
 
 pub type Machine = machine.Machine
 pub type OutOfMemory = machine.OutOfMemory
+pub type OutOfSeals = machine.OutOfSeals
+pub type SealCount = machine.SealCount
 pub type Outcome = processor.Outcome
 
 pub type Value = value.Value

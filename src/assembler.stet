@@ -96,6 +96,7 @@ fn parse_instruction(text: Str, labels: Labels, position: Size) -> Instruction f
     match operand {
       :x => parsed.x = parse_register(word)
       :y => parsed.y = parse_register(word)
+      :z => parsed.z = parse_register(word)
       :n if is_label(word) => parsed.immediate = distance_to(word, labels, position)
       :n => (parsed.z, parsed.immediate) = parse_sum(word)
     }

@@ -11,6 +11,10 @@ pub type Cause =
   | missing_permission(Permission)
   | inexact_bounds(Bounds)
   | unrepresentable_address(Int)
+  | sealed
+  | not_sealed
+  | different_seals
+  | executable_object
   | misaligned(Int)
   | no_such_memory(Int)  // Only a pointer that the host took from a larger machine can cause this.
   | illegal_instruction(u64)
@@ -25,6 +29,10 @@ pub Cause is Shown {
       :missing_permission(permission) => "the pointer has no permission to {permission.name}"
       :inexact_bounds(bounds) => "the bounds {bounds} can't be represented exactly"
       :unrepresentable_address(address) => "{hex(address)} is too far from the pointer's bounds"
+      :sealed => "the pointer is sealed"
+      :not_sealed => "a protected call needs two sealed pointers"
+      :different_seals => "the code and the object have different seals"
+      :executable_object => "a protected call's object can't be executable"
       :misaligned(address) => "{hex(address)} isn't a multiple of 8"
       :no_such_memory(address) => "the access at {hex(address)} goes past the end of memory"
       :illegal_instruction(word) => "0x{word.hex(16)} isn't an instruction"

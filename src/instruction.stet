@@ -5,9 +5,9 @@ pub const register_count = 32
 
 pub type Register = u8 where it < register_count
 
-// x and y are registers. n is the number in register z plus the immediate, so one opcode serves for
-// a register, a constant, or an index with a displacement.
-pub type Operand = x | y | n
+// x, y and z are registers. n is the number in register z plus the immediate, so one opcode serves
+// for a register, a constant, or an index with a displacement.
+pub type Operand = x | y | z | n
 
 // No opcode is 0, so running into zeroed memory traps.
 pub table Opcode  | code: u8 | operands: [Operand] {
@@ -40,6 +40,7 @@ pub table Opcode  | code: u8 | operands: [Operand] {
   call            | 0x28     | [:x, :n]
   call_to         | 0x29     | [:x, :y]
   point_to        | 0x2a     | [:x, :n]
+  invoke          | 0x2b     | [:x, :y, :z]
 
   load8           | 0x30     | [:x, :y, :n]
   load16          | 0x31     | [:x, :y, :n]
@@ -56,11 +57,13 @@ pub table Opcode  | code: u8 | operands: [Operand] {
   narrow          | 0x41     | [:x, :y, :n]
   narrow_exact    | 0x42     | [:x, :y, :n]
   restrict        | 0x43     | [:x, :y, :n]
+  seal            | 0x44     | [:x, :y, :z]
 
   get_tag         | 0x50     | [:x, :y]
   get_base        | 0x51     | [:x, :y]
   get_length      | 0x52     | [:x, :y]
   get_permissions | 0x53     | [:x, :y]
+  get_seal        | 0x54     | [:x, :y]
   padded_length   | 0x58     | [:x, :n]
   alignment_for   | 0x59     | [:x, :n]
 }
@@ -114,6 +117,7 @@ fn Instruction.operand_text(self, operand: Operand) -> Text {
   match operand {
     :x => "r{@x}"
     :y => "r{@y}"
+    :z => "r{@z}"
     :n if @z == 0 => "{@immediate}"
     :n if @immediate == 0 => "r{@z}"
     :n => "r{@z} {if @immediate < 0 { "-" } else { "+" }} {Int(@immediate).abs()}"

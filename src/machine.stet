@@ -4,14 +4,14 @@ import ./bounds { Address, Bounds, Length, alignment_for, padded_length }
 import ./fault { Cause }
 import ./instruction { Register, register_count }
 import ./memory { Memory, slot_size }
-import ./pointer { Permission, Pointer }
+import ./pointer { Permission, Pointer, max_seal }
 import ./processor { Outcome, Processor }
 import ./value { Value }
 
 // Nothing is allocated at address 0, so a program can use the number 0 for null.
 const first_address = slot_size
 
-pub type Machine { cpu: Processor, ram: Memory, next_free: Address }
+pub type Machine { cpu: Processor, ram: Memory, next_free: Address, last_seal: u8 = 0 }
 
 pub data OutOfMemory { size: Size }
 
@@ -19,6 +19,15 @@ pub OutOfMemory is Shown {
   fn text(self) -> Text {
     "the machine has no room for {@size.with_noun("byte", "bytes")}"
   }
+}
+
+// A key for more seals than this would have rounded bounds, which could overlap another key's.
+pub type SealCount = Int where 1 <= it <= 127
+
+pub data OutOfSeals {}
+
+pub OutOfSeals is Shown {
+  fn text(self) -> Text { "the machine has too few of its {max_seal} seals left" }
 }
 
 pub fn Machine.new(memory_size: Length) -> Machine {
@@ -62,9 +71,22 @@ pub fn Machine.allocate(edit self, size: Size, is_executable: Bool = false) -> P
 
 // Copies a program into memory, and returns a pointer that can only run it.
 pub fn Machine.load_program(edit self, program: [u8]) -> Pointer fails OutOfMemory {
-  code = @allocate(program.size, is_executable: true)
-  @ram.store_bytes(code.address, program)
-  code.restricted(Permission.execute.mask)
+  range = @allocate(program.size).bounds
+  @ram.store_bytes(range.base, program)
+  Pointer.root(range, Permission.execute.mask)
+}
+
+// Returns a key to `count` seals that no other key of this machine has. Its address chooses one.
+pub fn Machine.new_key(edit self, count: SealCount = 1) -> Pointer fails OutOfSeals {
+  claim succeeds == (old @last_seal + count <= 255)
+  claim if succeeds {
+    result.bounds.base > old @last_seal and result.bounds.top == @last_seal + 1
+  }
+
+  if count > max_seal - @last_seal { fail OutOfSeals {} }
+  first = Int(@last_seal) + 1
+  @last_seal += u8(count)
+  Pointer.root(Bounds { base: first, top: first + count }, Permission.seal.mask)
 }
 
 // Gets ready to run from `entry`, with the arguments in r1 and up, and 0 in the other registers.

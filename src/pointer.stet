@@ -14,12 +14,16 @@ pub type Permissions = u8 where it <= all_permissions
 
 pub const all_permissions = 15
 
+pub const max_seal = 255
+
 // A pointer is kept decompressed, so that checking an access takes two comparisons. The claim says
 // that it can always be compressed again.
 pub type Pointer {
   pub readonly address: Address,
   pub readonly bounds: Bounds,
   pub readonly permissions: Permissions,
+  // The number of the seal, or 0 if it isn't sealed.
+  pub readonly seal: u8 = 0,
 }
   claim @bounds.is_representable() and @bounds.window_has(@address)
 
@@ -36,6 +40,12 @@ pub fn Pointer.allows(self, permission: Permission) -> Bool {
   (@permissions & permission.mask) != 0
 }
 
+pub fn Pointer.is_sealed(self) -> Bool { @seal != 0 }
+
+fn Pointer.refuse_if_sealed(self) fails Cause {
+  if @is_sealed() { fail :sealed }
+}
+
 // Whether this pointer reaches no byte, and has no permission, that `parent` doesn't.
 pub spec fn Pointer.is_within(self, parent: Pointer) -> Bool {
   parent.bounds.base <= @bounds.base
@@ -47,12 +57,14 @@ pub spec fn Pointer.is_within(self, parent: Pointer) -> Bool {
 pub fn Pointer.authorize(self, permission: Permission, offset: Int, size: Int) -> Address
     fails Cause {
   claim succeeds
-    == (@allows(permission)
+    == (@seal == 0
+      and @allows(permission)
       and size >= 0
       and @bounds.base <= @address + offset
       and @address + offset + size <= @bounds.top)
   claim if succeeds { result == @address + offset }
 
+  @refuse_if_sealed()
   if not @allows(permission) { fail :missing_permission(permission) }
   @span(offset, size).base
 }
@@ -72,8 +84,9 @@ fn Pointer.address_at(self, offset: Int) -> Int { offset +% @address }
 // Moves the address. It may leave the bounds, as long as they can still be recovered from it.
 pub fn Pointer.offset_by(self, offset: Int) -> Pointer fails Cause {
   claim if succeeds { result.is_within(self) and result.bounds == @bounds }
-  claim if succeeds { result.address == @address + offset }
+  claim if succeeds { @seal == 0 and result.address == @address + offset }
 
+  @refuse_if_sealed()
   address = @address_at(offset)
   if not @bounds.window_has(address) { fail :unrepresentable_address(address) }
   Pointer { ..self, address }
@@ -87,6 +100,7 @@ pub fn Pointer.narrowed(self, length: Int) -> Pointer fails Cause {
     result.bounds.base <= @address and @address + length <= result.bounds.top
   }
 
+  @refuse_if_sealed()
   request = @span(0, length)
   proof bounds.rounding_stays_inside(@bounds, request)
   Pointer { ..self, bounds: request.rounded_out() }
@@ -102,33 +116,61 @@ pub fn Pointer.narrowed_exactly(self, length: Int) -> Pointer fails Cause {
     result.bounds.base == @address and result.bounds.top == @address + length
   }
 
+  @refuse_if_sealed()
   request = @span(0, length)
   if not request.is_representable() { fail :inexact_bounds(request) }
   Pointer { ..self, bounds: request }
 }
 
 pub spec fn Pointer.can_narrow_to(self, length: Int) -> Bool {
-  @bounds.base <= @address <= @address + length <= @bounds.top
+  @seal == 0 and @bounds.base <= @address <= @address + length <= @bounds.top
 }
 
 // Drops each permission that isn't in `keep`.
-pub fn Pointer.restricted(self, keep: Permissions) -> Pointer {
-  claim result.is_within(self)
+pub fn Pointer.restricted(self, keep: Permissions) -> Pointer fails Cause {
+  claim succeeds == (@seal == 0)
+  claim if succeeds { result.is_within(self) }
 
+  @refuse_if_sealed()
   Pointer { ..self, permissions: @permissions & keep }
 }
 
-// In memory, a pointer is 64 bits: the address in bits 0 to 31, the bounds in 32 to 51, and the
-// permissions in 52 to 55.
+// A key is a pointer with permission to seal. Its addresses are seals' numbers, and not memory.
+pub fn Pointer.sealed_with(self, key: Pointer) -> Pointer fails Cause {
+  claim succeeds == (@seal == 0 and key.allows(:seal) and key.can_narrow_to(1))
+  claim if succeeds { result.is_within(self) and result.seal == key.address }
+
+  @refuse_if_sealed()
+  Pointer { ..self, seal: u8(key.authorize(:seal, 0, 1)) }
+}
+
+// Opens the two halves of a protected call. Nothing else removes a seal.
+internal fn open_pair(code: Pointer, object: Pointer) -> (Pointer, Pointer) fails Cause {
+  claim succeeds == (code.seal != 0 and code.seal == object.seal and not object.allows(:execute))
+  claim if succeeds { result.0.is_within(code) and result.1.is_within(object) }
+  claim if succeeds {
+    result.0.address == code.address and result.1.address == object.address
+  }
+
+  if not code.is_sealed() or not object.is_sealed() { fail :not_sealed }
+  if code.seal != object.seal { fail :different_seals }
+
+  // Otherwise a caller could make a module treat its own code as one of its objects.
+  if object.allows(:execute) { fail :executable_object }
+  (Pointer { ..code, seal: 0 }, Pointer { ..object, seal: 0 })
+}
+
+// In memory, a pointer is 64 bits: the address in bits 0 to 31, the bounds in 32 to 51, the
+// permissions in 52 to 55 and the seal in 56 to 63.
 pub fn Pointer.bits(self) -> u64 {
-  u64(@address) | (u64(@bounds.compress()) << 32) | (u64(@permissions) << 52)
+  u64(@address) | (u64(@bounds.compress()) << 32) | (u64(@permissions) << 52) | (u64(@seal) << 56)
 }
 
 // This would forge a pointer from any number, so it's only for the bits of a tagged slot.
 internal fn Pointer.from_bits(bits: u64) -> Pointer? {
   address = try Address.of(bits & 0xffff_ffff)
   range = try decompress(Int((bits >> 32) & 0xf_ffff), address)
-  Pointer { address, bounds: range, permissions: u8((bits >> 52) & 0xf) }
+  Pointer { address, bounds: range, permissions: u8((bits >> 52) & 0xf), seal: u8(bits >> 56) }
 }
 
 internal proof fn bits_read_back(pointer: Pointer) {

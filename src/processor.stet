@@ -4,8 +4,11 @@ import ./bounds { Address, Bounds, Length }
 import ./fault { Cause, Fault, Overreach }
 import ./instruction { Instruction, Register, instruction_size, register_count }
 import ./memory { Memory, Width }
-import ./pointer { Permission, Pointer, all_permissions }
+import ./pointer { Permission, Pointer, all_permissions, open_pair }
 import ./value { Value }
+
+// Where a protected call puts the object that it opened.
+const object_register = 31
 
 // How a run ended. A program that's out of steps carries on when it's run again.
 pub type Outcome = halted(Value) | faulted(Fault) | out_of_steps
@@ -87,6 +90,14 @@ fn Processor.step(edit self, edit memory: Memory) -> Next fails Cause {
     }
     :call_to => return @enter(memory, @pointer(y), link: x)
     :point_to => @set(x, @code_at(n))
+    :invoke => {
+      (target, object) = open_pair(@pointer(y), @pointer(z))
+      next = @enter(memory, target, link: x)
+
+      // This comes last, so that a caller can't replace the object by linking to its register.
+      @set(object_register, :pointer(object))
+      return next
+    }
 
     :load8 => @set(x, @load(memory, y, n, 1))
     :load16 => @set(x, @load(memory, y, n, 2))
@@ -103,11 +114,13 @@ fn Processor.step(edit self, edit memory: Memory) -> Next fails Cause {
     :narrow => @set(x, :pointer(@pointer(y).narrowed(n)))
     :narrow_exact => @set(x, :pointer(@pointer(y).narrowed_exactly(n)))
     :restrict => @set(x, :pointer(@pointer(y).restricted(u8(n & all_permissions))))
+    :seal => @set(x, :pointer(@pointer(y).sealed_with(@pointer(z))))
 
     :get_tag => @set(x, :number(Int(@registers[y] is :pointer(_))))
     :get_base => @set(x, :number(@pointer(y).bounds.base))
     :get_length => @set(x, :number(@pointer(y).bounds.length()))
     :get_permissions => @set(x, :number(@pointer(y).permissions))
+    :get_seal => @set(x, :number(@pointer(y).seal))
     :padded_length => @set(x, :number(bounds.padded_length(checked_length(n))))
     :alignment_for => @set(x, :number(bounds.alignment_for(checked_length(n))))
   }
