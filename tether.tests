@@ -11,6 +11,13 @@ test "a program that's cut short faults where it ends" {
   expect outcome is :faulted(trap) and trap.pc == pc and trap.cause is :out_of_bounds(_)
 }
 
+test "a large program's padding doesn't complete an instruction that's cut short" {
+  program = assemble("set r1, 1\n".repeat(201) + "halt r1")
+  pc = 16 + 201 * 8  // A program of this size is aligned to 16 bytes.
+  expect run(program[..program.size - 7], 0, 999)
+    == :faulted(Fault { pc, cause: :illegal_instruction(0) })
+}
+
 test "zeroed bytes aren't a program" {
   expect run([0; 8], 0, 9) == :faulted(Fault { pc: 8, cause: :illegal_instruction(0) })
 }

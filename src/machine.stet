@@ -2,7 +2,7 @@
 // program can only derive others from those.
 import ./bounds { Address, Bounds, Length, alignment_for, padded_length }
 import ./fault { Cause }
-import ./instruction { Register, register_count }
+import ./instruction { Register, instruction_size, register_count }
 import ./memory { Memory, slot_size }
 import ./pointer { Permission, Pointer, max_seal }
 import ./processor { Outcome, Processor }
@@ -71,8 +71,10 @@ pub fn Machine.allocate(edit self, size: Size, is_executable: Bool = false) -> P
 
 // Copies a program into memory, and returns a pointer that can only run it.
 pub fn Machine.load_program(edit self, program: [u8]) -> Pointer fails OutOfMemory {
-  range = @allocate(program.size).bounds
-  @ram.store_bytes(range.base, program)
+  // A last instruction that's cut short is left out, or the padding could complete it.
+  instructions = program[..program.size.round_down(instruction_size)]
+  range = @allocate(instructions.size).bounds
+  @ram.store_bytes(range.base, instructions)
   Pointer.root(range, Permission.execute.mask)
 }
 
