@@ -1,0 +1,155 @@
+// Runs random programs on the machine and on the model, and compares all of their state.
+import random
+import tether { Cause, Fault, Instruction, Machine, Opcode, Pointer, Register, Value }
+import ./model { Capability, Model, Word }
+
+// Small enough to compare in full.
+const memory_size = 2048
+
+type Pair { machine: Machine, model: Model, code: Pointer, area: Pointer, key: Pointer }
+
+fn capability_of(pointer: Pointer) -> Capability {
+  Capability {
+    address: pointer.address,
+    base: pointer.bounds.base,
+    top: pointer.bounds.top,
+    permissions: pointer.permissions,
+    seal: pointer.seal,
+  }
+}
+
+fn word_of(value: Value) -> Word {
+  match value {
+    :number(number) => :plain(number)
+    :pointer(pointer) => :genuine(capability_of(pointer))
+  }
+}
+
+fn Pair.new() -> Pair {
+  var machine = Machine.new(memory_size)
+  code = machine.allocate(512, is_executable: true)
+  area = machine.allocate(1200)
+  key = machine.new_key(2)
+  bytes = List.filled(memory_size, u8(0))
+  Pair {
+    machine,
+    model: Model { registers: [], bytes, stored: Map(), pc: capability_of(code) },
+    code,
+    area,
+    key,
+  }
+}
+
+fn Pair.restart(edit self) {
+  pointers = [
+    @area,
+    @area.narrowed(24),
+    @key,
+    @code.sealed_with(@key),
+    @area.sealed_with(@key),
+    @code,
+  ]
+  arguments = pointers.map(pointer => Value.pointer(pointer))
+  @machine.start(@code, arguments)
+  @model.pc = capability_of(@code)
+  @model.registers = List.filled_by(32, i => word_of(arguments.get(i - 1) else :number(0)))
+}
+
+// Writes the instruction that will run next.
+fn Pair.patch(edit self, word: u64) {
+  if @model.pc.address + 8 > @model.pc.top { @restart() }
+  @machine.store_bytes(@code, @machine.pc() - @code.address, word.le_bytes())
+  @model.write(@model.pc.address, 8, Int.wrap(word))
+}
+
+type Ending = halted(Word) | faulted(Fault) | out_of_steps
+
+fn run_model(edit plain: Model, steps: Size) -> Ending {
+  for _ in 0..steps {
+    halted = plain.step() catch cause { return :faulted(Fault { pc: plain.pc.address, cause }) }
+    if halted is some(word) { return :halted(word) }
+  }
+
+  :out_of_steps
+}
+
+fn Pair.run(edit self, steps: Size) -> Ending {
+  ending: Ending = match @machine.run(steps) {
+    :halted(value) => :halted(word_of(value))
+    :faulted(fault) => :faulted(fault)
+    :out_of_steps => :out_of_steps
+  }
+
+  expect ending == run_model(edit @model, steps)
+  expect @machine.pc() == @model.pc.address
+  expect List.filled_by(32, i => word_of(@machine.register(u8(i)))) == @model.registers
+  ending
+}
+
+fn Pair.compare_memory(self) {
+  for object in [@code, @area] {
+    (base, top) = (object.bounds.base, object.bounds.top)
+    expect @machine.load_bytes(object, 0, top - base) == @model.bytes[base..top]
+    for at in base..top by 8 {
+      expect word_of(@machine.load_slot(object, at - base)) == @model.word_at(at)
+    }
+  }
+}
+
+// With few registers, and numbers that are near the edges of things, instructions often interact.
+fn any_instruction(edit rng: random.Rng) -> Instruction {
+  opcode = Opcode.all[rng.below(Opcode.all.size)]
+  immediate = match rng.below(8) {
+    0..=2 => 8 * rng.below(4)
+    3..=4 => rng.below(40) - 9
+    5..=6 => rng.below(1600) - 300
+    else => rng.below(1 << 32) - (1 << 31)
+  }
+
+  z = if opcode.operands.has(:z) or rng.below(4) == 0 { any_register(edit rng) } else { 0 }
+  Instruction {
+    opcode,
+    x: any_register(edit rng),
+    y: any_register(edit rng),
+    z,
+    immediate: i32(immediate),
+  }
+}
+
+fn any_register(edit rng: random.Rng) -> Register {
+  if rng.below(9) == 0 { 31 } else { u8(rng.below(8)) }
+}
+
+// An instruction that faults is replaced, and the run goes on from the state that it left. Returns
+// the opcodes that ran without a fault.
+fn compare_runs(seed: u64, rounds: Size) -> Set<Opcode> {
+  var pair = Pair.new(), rng = random.new(seed), succeeded = Set<Opcode>()
+  for _ in 0..rounds {
+    pair.restart()
+    for _ in 0..30 {
+      instruction = any_instruction(edit rng)
+      damage = if rng.below(20) == 0 { u64(1) << rng.below(32) } else { 0 }
+      pair.patch(instruction.encode() ^ damage)
+      if pair.run(1) is not :faulted(_) and damage == 0 { succeeded.add(instruction.opcode) }
+    }
+
+    pair.compare_memory()
+
+    // Run what was written once more, without stopping between instructions.
+    pair.restart()
+    _ = pair.run(40)
+  }
+
+  pair.compare_memory()
+  succeeded
+}
+
+test "the machine agrees with the model" (seed: u64) { _ = compare_runs(seed, 10) }
+
+test "a long comparison gets every instruction to succeed" {
+  expect compare_runs(1, 1000) == Set.of(Opcode.all)
+}
+
+test "any bytes end in a result, a fault or the step limit" (program: [u8], data_size: u16) {
+  _ = tether.run(program, data_size, 1000)
+}
