@@ -99,9 +99,9 @@ pub fn Instruction.decode(word: u64) -> Instruction? {
 
   Instruction {
     opcode: try opcode_by_code[u8.wrap(word)],
-    x: u8.wrap(word >> 8),
-    y: u8.wrap(word >> 16),
-    z: u8.wrap(word >> 24),
+    x: u8((word >> 8) & 31),
+    y: u8((word >> 16) & 31),
+    z: u8((word >> 24) & 31),
     immediate: i32.wrap(word >> 32),
   }
 }

@@ -103,12 +103,13 @@ pub fn Machine.start(edit self, entry: Pointer, arguments: [Value]) fails Cause 
 // instruction.
 pub fn Machine.run(edit self, max_steps: Size) -> Outcome { @cpu.run(edit @ram, max_steps) }
 
-pub fn Machine.register(self, number: Register) -> Value { @cpu.registers[number] }
+pub fn Machine.register(self, number: Register) -> Value { @cpu.registers.get(number) }
 
 // The address of the next instruction.
 pub fn Machine.pc(self) -> Address { @cpu.pc }
 
-// How many instructions have run since `start`, not counting one that halted or faulted.
+// How many instructions the last call of `run` finished. A halt counts, and one that faults
+// doesn't.
 pub fn Machine.steps(self) -> Int { @cpu.steps }
 
 // The host reaches memory through pointers too, with the same checks as a program.

@@ -52,8 +52,11 @@ test "a program that's out of steps carries on where it stopped" {
   expect machine.run(0) == :out_of_steps
   expect machine.run(1) == :out_of_steps
   expect machine.register(1) == :number(41) and machine.pc() == entry.address + 8
-  for _ in 0..2 { expect machine.run(9) == :halted(:number(42)) }
-  expect machine.steps() == 2
+  expect machine.steps() == 1
+  for steps in [2, 1] {
+    expect machine.run(9) == :halted(:number(42))
+    expect machine.steps() == steps
+  }
 }
 
 test "a machine that wasn't started faults" {

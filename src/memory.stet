@@ -24,7 +24,7 @@ internal fn Memory.new(size: Length) -> Memory {
 }
 
 // Returns the address of the `size` bytes at `offset` from a pointer, if it may be used on them.
-internal fn Memory.locate(
+internal inline fn Memory.locate(
   self,
   through: Pointer,
   permission: Permission,
@@ -37,7 +37,7 @@ internal fn Memory.locate(
 }
 
 // Like `locate`, for a whole slot.
-internal fn Memory.locate_slot(
+internal inline fn Memory.locate_slot(
   self,
   through: Pointer,
   permission: Permission,
@@ -53,7 +53,7 @@ internal fn Memory.is_tagged(self, slot: Size) -> Bool { (@tags[slot >> 3] & tag
 fn tag_mask(slot: Size) -> u8 { u8(1) << (slot & 7) }
 
 // Numbers are little-endian, and needn't be aligned. One of under 8 bytes is unsigned.
-internal fn Memory.load_number(self, at: Address, width: Width) -> Int {
+internal inline fn Memory.load_number(self, at: Address, width: Width) -> Int {
   require at + width <= @bytes.size
 
   match width {
@@ -64,7 +64,7 @@ internal fn Memory.load_number(self, at: Address, width: Width) -> Int {
   }
 }
 
-internal fn Memory.store_number(edit self, at: Address, width: Width, number: Int) {
+internal inline fn Memory.store_number(edit self, at: Address, width: Width, number: Int) {
   require at + width <= @bytes.size
   claim @only_lost_tags_in(old self, at, at + width)
 
@@ -94,14 +94,14 @@ internal fn Memory.store_bytes(edit self, at: Address, contents: [u8]) {
   }
 }
 
-fn Memory.clear_tag(edit self, slot: Size) {
+inline fn Memory.clear_tag(edit self, slot: Size) {
   require slot * slot_size < @bytes.size
   claim @only_lost_tags_in(old self, slot * slot_size, (slot + 1) * slot_size)
 
   @tags[slot >> 3] &= ~tag_mask(slot)
 }
 
-internal fn Memory.load_slot(self, at: Address) -> Value {
+internal inline fn Memory.load_slot(self, at: Address) -> Value {
   require at % slot_size == 0, at + slot_size <= @bytes.size
   claim (result is :pointer(_)) == @is_tagged(at / slot_size)
 
@@ -110,7 +110,7 @@ internal fn Memory.load_slot(self, at: Address) -> Value {
   :pointer(Pointer.from_bits(bits) else panic("a tagged slot always holds a pointer's bits"))
 }
 
-internal fn Memory.store_slot(edit self, at: Address, stored: Value) {
+internal inline fn Memory.store_slot(edit self, at: Address, stored: Value) {
   require at % slot_size == 0, at + slot_size <= @bytes.size
   claim @bytes.size == old @bytes.size
   claim @load_slot(at) == stored

@@ -5,6 +5,7 @@ import ./fault { Cause, Fault, Overreach }
 import ./instruction { Instruction, Register, instruction_size, register_count }
 import ./memory { Memory, Width }
 import ./pointer { Permission, Pointer, all_permissions, open_pair }
+import ./registers { Registers }
 import ./value { Value }
 
 // Where a protected call puts the object that it opened.
@@ -14,11 +15,12 @@ const object_register = 31
 pub type Outcome = halted(Value) | faulted(Fault) | out_of_steps
 
 internal type Processor {
-  internal readonly registers: [Value; register_count] = [:number(0); register_count],
+  internal readonly registers: Registers = Registers.zeroed(),
   // The pointer that the running code was entered through. Its bounds limit fetches and branches.
   code: Pointer,
   internal readonly pc: Address,
-  internal readonly steps: Int = 0,
+  // How many instructions the last run finished.
+  internal readonly steps: Size = 0,
 }
 
 // A processor that has no code, and so faults at once.
@@ -32,33 +34,39 @@ internal fn Processor.new(memory: Memory, entry: Pointer, arguments: [Value]) ->
   require arguments.size < register_count
 
   var started = Processor { code: entry, pc: memory.locate_slot(entry, :execute, 0) }
-  for index, argument in arguments { started.registers[index + 1] = argument }
+  for index, argument in arguments { started.registers.set(u8(index + 1), argument) }
   started
 }
 
 internal fn Processor.run(edit self, edit memory: Memory, max_steps: Size) -> Outcome {
-  for _ in 0..max_steps {
-    next = @step(edit memory) catch cause { return :faulted(Fault { pc: @pc, cause }) }
-    match next {
-      :go_to(pc) => @pc = pc
-      :halt(register) => return :halted(@registers[register])
+  for done in 0..max_steps {
+    next = @step(edit memory) catch cause {
+      @steps = done
+      return :faulted(Fault { pc: @pc, cause })
     }
 
-    @steps += 1
+    match next {
+      :go_to(pc) => @pc = pc
+      :halt(register) => {
+        @steps = done + 1
+        return :halted(@registers.get(register))
+      }
+    }
   }
 
+  @steps = max_steps
   :out_of_steps
 }
 
 type Next = go_to(Address) | halt(Register)
 
-fn Processor.step(edit self, edit memory: Memory) -> Next fails Cause {
+inline fn Processor.step(edit self, edit memory: Memory) -> Next fails Cause {
   Instruction { opcode, x, y, z, immediate } = @fetch(memory)
   n = @number(z) +% Int(immediate)
 
   match opcode {
     :halt => return :halt(x)
-    :move => @set(x, @registers[y])
+    :move => @set(x, @registers.get(y))
     :set => @set(x, :number(n))
 
     :add => @set(x, :number(@number(y) +% n))
@@ -108,7 +116,7 @@ fn Processor.step(edit self, edit memory: Memory) -> Next fails Cause {
     :store16 => @store(edit memory, y, n, 2, @number(x))
     :store32 => @store(edit memory, y, n, 4, @number(x))
     :store64 => @store(edit memory, y, n, 8, @number(x))
-    :store_slot => memory.store_slot(memory.locate_slot(@pointer(y), :store, n), @registers[x])
+    :store_slot => memory.store_slot(memory.locate_slot(@pointer(y), :store, n), @registers.get(x))
 
     :offset => @set(x, :pointer(@pointer(y).offset_by(n)))
     :narrow => @set(x, :pointer(@pointer(y).narrowed(n)))
@@ -116,7 +124,7 @@ fn Processor.step(edit self, edit memory: Memory) -> Next fails Cause {
     :restrict => @set(x, :pointer(@pointer(y).restricted(u8(n & all_permissions))))
     :seal => @set(x, :pointer(@pointer(y).sealed_with(@pointer(z))))
 
-    :get_tag => @set(x, :number(Int(@registers[y] is :pointer(_))))
+    :get_tag => @set(x, :number(Int(@registers.get(y) is :pointer(_))))
     :get_base => @set(x, :number(@pointer(y).bounds.base))
     :get_length => @set(x, :number(@pointer(y).bounds.length()))
     :get_permissions => @set(x, :number(@pointer(y).permissions))
@@ -128,20 +136,21 @@ fn Processor.step(edit self, edit memory: Memory) -> Next fails Cause {
   :go_to(@pc + instruction_size)
 }
 
-fn Processor.fetch(self, memory: Memory) -> Instruction fails Cause {
+inline fn Processor.fetch(self, memory: Memory) -> Instruction fails Cause {
   word = memory.bytes.le64(@in_code(@pc)) else fail :no_such_memory(@pc)
   Instruction.decode(word) else fail :illegal_instruction(word)
 }
 
 // The target is checked here as well as at its fetch, so that the fault names the branch.
-fn Processor.branch(self, distance: Int) -> Next fails Cause {
+inline fn Processor.branch(self, distance: Int) -> Next fails Cause {
   target = @in_code(distance +% @pc)
   if target % instruction_size != 0 { fail :misaligned(target) }
   :go_to(target)
 }
 
 // Continues at a pointer, whose bounds then limit the running code. `link` gets the way back.
-fn Processor.enter(edit self, memory: Memory, target: Pointer, link: Register) -> Next fails Cause {
+inline fn Processor.enter(edit self, memory: Memory, target: Pointer, link: Register) -> Next
+    fails Cause {
   pc = memory.locate_slot(target, :execute, 0)
   @set(link, @code_at(instruction_size))
   @code = target
@@ -149,11 +158,11 @@ fn Processor.enter(edit self, memory: Memory, target: Pointer, link: Register) -
 }
 
 // A pointer into the running code, at a distance from this instruction.
-fn Processor.code_at(self, distance: Int) -> Value fails Cause {
+inline fn Processor.code_at(self, distance: Int) -> Value fails Cause {
   :pointer(@code.offset_by(distance +% (@pc - @code.address)))
 }
 
-fn Processor.in_code(self, address: Int) -> Address fails Cause {
+inline fn Processor.in_code(self, address: Int) -> Address fails Cause {
   if not @code.bounds.covers(address, instruction_size) {
     fail :out_of_bounds(Overreach { address, size: instruction_size, bounds: @code.bounds })
   }
@@ -161,12 +170,17 @@ fn Processor.in_code(self, address: Int) -> Address fails Cause {
   address
 }
 
-fn Processor.load(self, memory: Memory, through: Register, offset: Int, width: Width) -> Value
-    fails Cause {
+inline fn Processor.load(
+  self,
+  memory: Memory,
+  through: Register,
+  offset: Int,
+  width: Width,
+) -> Value fails Cause {
   :number(memory.load_number(memory.locate(@pointer(through), :load, offset, width), width))
 }
 
-fn Processor.store(
+inline fn Processor.store(
   self,
   edit memory: Memory,
   through: Register,
@@ -177,17 +191,16 @@ fn Processor.store(
   memory.store_number(memory.locate(@pointer(through), :store, offset, width), width, number)
 }
 
-fn Processor.pointer(self, register: Register) -> Pointer fails Cause {
-  @registers[register].as_pointer()
+inline fn Processor.pointer(self, register: Register) -> Pointer fails Cause {
+  @registers.pointer(register)
 }
 
-fn Processor.number(self, register: Register) -> Int { @registers[register].as_number() }
+inline fn Processor.number(self, register: Register) -> Int { @registers.number(register) }
 
-fn Processor.unsigned(self, register: Register) -> u64 { u64.wrap(@number(register)) }
+inline fn Processor.unsigned(self, register: Register) -> u64 { u64.wrap(@number(register)) }
 
-// r0 is always 0.
-fn Processor.set(edit self, register: Register, content: Value) {
-  if register != 0 { @registers[register] = content }
+inline fn Processor.set(edit self, register: Register, content: Value) {
+  @registers.set(register, content)
 }
 
 // No object can be longer than the address space.

@@ -1,4 +1,3 @@
-import ./fault { Cause }
 import ./pointer { Pointer }
 
 // What a register or a slot of memory holds. The case is the hidden tag.
@@ -10,9 +9,4 @@ pub fn Value.as_number(self) -> Int {
     :number(number) => number
     :pointer(genuine) => genuine.address
   }
-}
-
-pub fn Value.as_pointer(self) -> Pointer fails Cause {
-  :pointer(genuine) = self else fail :not_a_pointer
-  genuine
 }

@@ -1,0 +1,31 @@
+// The register file. Each register's number is kept apart from its tag and bounds, so that
+// arithmetic can read it without testing the tag.
+import ./fault { Cause }
+import ./instruction { Register, register_count }
+import ./pointer { Pointer }
+import ./value { Value }
+
+internal type Registers {
+  numbers: [Int; register_count] = [0; register_count],
+  pointers: [Pointer?; register_count] = [none; register_count],
+}
+
+internal fn Registers.zeroed() -> Registers { Registers {} }
+
+internal inline fn Registers.get(self, register: Register) -> Value {
+  if @pointers[register] is some(genuine) { :pointer(genuine) } else { :number(@numbers[register]) }
+}
+
+// What arithmetic sees, which for a pointer is its address.
+internal inline fn Registers.number(self, register: Register) -> Int { @numbers[register] }
+
+internal inline fn Registers.pointer(self, register: Register) -> Pointer fails Cause {
+  @pointers[register] else fail :not_a_pointer
+}
+
+// r0 is always 0.
+internal inline fn Registers.set(edit self, register: Register, content: Value) {
+  if register == 0 { return }
+  @numbers[register] = content.as_number()
+  @pointers[register] = if content is :pointer(genuine) { genuine } else { none }
+}
