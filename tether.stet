@@ -6,6 +6,8 @@
 
 pub module
 
+must only panic explicitly
+
 import ./src/assembler
 import ./src/bounds
 import ./src/fault

@@ -145,3 +145,8 @@ internal proof fn compression_is_lossless(bounds: Bounds, address: Address) {
 pub fn padded_length(length: Length) -> Length { Bounds { base: 0, top: length }.rounded_out().top }
 
 pub fn alignment_for(length: Length) -> Int { 1 << exponent_for(padded_length(length)) }
+
+pub proof fn padded_object_is_exact(length: Length, object: Bounds) {
+  require object.base % alignment_for(length) == 0, object.length() == padded_length(length)
+  claim object.is_representable() by { cases exponent_for(object.length()) }
+}

@@ -44,10 +44,14 @@ pub fn Machine.with_room_for(sizes: [Size]) -> Machine fails OutOfMemory {
 // Finds exact bounds for an object between `start` and `limit`. A large one is aligned and padded,
 // since rounding its bounds instead would let it reach its neighbors.
 fn place(size: Size, start: Address, limit: Size) -> Bounds fails OutOfMemory {
+  claim if succeeds { result.is_representable() }
+
   length = Length.of(size) else fail OutOfMemory { size }
   base = start.round_up(max(alignment_for(length), slot_size))
   top = Address.of(base + padded_length(length)) else fail OutOfMemory { size }
   if top > limit { fail OutOfMemory { size } }
+  prove base % alignment_for(length) == 0
+  proof bounds.padded_object_is_exact(length, Bounds { base, top })
   Bounds { base, top }
 }
 

@@ -48,7 +48,11 @@ internal inline fn Memory.locate_slot(
   at
 }
 
-internal fn Memory.is_tagged(self, slot: Size) -> Bool { (@tags[slot >> 3] & tag_mask(slot)) != 0 }
+internal fn Memory.is_tagged(self, slot: Size) -> Bool {
+  require slot * slot_size < @bytes.size
+
+  (@tags[slot >> 3] & tag_mask(slot)) != 0
+}
 
 fn tag_mask(slot: Size) -> u8 { u8(1) << (slot & 7) }
 

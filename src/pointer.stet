@@ -138,10 +138,14 @@ pub fn Pointer.restricted(self, keep: Permissions) -> Pointer fails Cause {
 // A key is a pointer with permission to seal. Its addresses are seals' numbers, and not memory.
 pub fn Pointer.sealed_with(self, key: Pointer) -> Pointer fails Cause {
   claim succeeds == (@seal == 0 and key.allows(:seal) and key.can_narrow_to(1))
-  claim if succeeds { result.is_within(self) and result.seal == key.address }
+  claim if succeeds {
+    result.is_within(self) and result.seal == key.address and result.seal != 0
+  }
 
   @refuse_if_sealed()
-  Pointer { ..self, seal: u8(key.authorize(:seal, 0, 1)) }
+  number = key.authorize(:seal, 0, 1)
+  if not (1 <= number <= max_seal) { panic("a key's bounds only ever hold seals' numbers") }
+  Pointer { ..self, seal: u8(number) }
 }
 
 // Opens the two halves of a protected call. Nothing else removes a seal.

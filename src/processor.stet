@@ -39,6 +39,10 @@ internal fn Processor.new(memory: Memory, entry: Pointer, arguments: [Value]) ->
 }
 
 internal fn Processor.run(edit self, edit memory: Memory, max_steps: Size) -> Outcome {
+  claim terminates
+  claim never allocates
+  claim @steps <= max_steps
+
   for done in 0..max_steps {
     next = @step(edit memory) catch cause {
       @steps = done
@@ -61,6 +65,14 @@ internal fn Processor.run(edit self, edit memory: Memory, max_steps: Size) -> Ou
 type Next = go_to(Address) | halt(Register)
 
 inline fn Processor.step(edit self, edit memory: Memory) -> Next fails Cause {
+  claim if fails { identical(self, old self) and identical(memory, old memory) }
+
+  // Whatever the instruction is, it only changes bytes that some register had the right to.
+  claim memory.bytes.size == old memory.bytes.size
+  claim every at in 0..memory.bytes.size {
+    if memory.bytes[at] != (old memory).bytes[at] { (old @registers).may_store_at(at) }
+  }
+
   Instruction { opcode, x, y, z, immediate } = @fetch(memory)
   n = @number(z) +% Int(immediate)
 

@@ -29,3 +29,12 @@ internal inline fn Registers.set(edit self, register: Register, content: Value) 
   @numbers[register] = content.as_number()
   @pointers[register] = if content is :pointer(genuine) { genuine } else { none }
 }
+
+internal spec fn Registers.may_store_at(self, address: Int) -> Bool {
+  any register in 0..register_count {
+    @pointers[register] is some(held)
+      and held.seal == 0
+      and held.allows(:store)
+      and held.bounds.base <= address < held.bounds.top
+  }
+}
