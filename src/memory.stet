@@ -2,7 +2,7 @@
 // every other write clears the tags of the slots that it touches.
 import ./bounds { Address, Length }
 import ./fault { Cause }
-import ./pointer { Permission, Pointer }
+import ./pointer { Permission, Pointer, Right }
 import ./value { Value }
 
 pub const slot_size = 8
@@ -71,6 +71,9 @@ internal inline fn Memory.load_number(self, at: Address, width: Width) -> Int {
 internal inline fn Memory.store_number(edit self, at: Address, width: Width, number: Int) {
   require at + width <= @bytes.size
   claim @only_lost_tags_in(old self, at, at + width)
+  claim every right: Right {
+    if (old self).lacks(right) { @lacks(right) }
+  }
 
   match width {
     1 => @bytes[at] = u8.wrap(number)
@@ -82,6 +85,9 @@ internal inline fn Memory.store_number(edit self, at: Address, width: Width, num
   // An unaligned number can straddle two slots.
   @clear_tag(at / slot_size)
   @clear_tag((at + width - 1) / slot_size)
+  prove every slot in 0..@bytes.size / 8 {
+    if @is_tagged(slot) { @bits_in(slot) == (old self).bits_in(slot) }
+  }
 }
 
 internal fn Memory.store_bytes(edit self, at: Address, contents: [u8]) {
@@ -108,6 +114,9 @@ inline fn Memory.clear_tag(edit self, slot: Size) {
 internal inline fn Memory.load_slot(self, at: Address) -> Value {
   require at % slot_size == 0, at + slot_size <= @bytes.size
   claim (result is :pointer(_)) == @is_tagged(at / slot_size)
+  claim every right: Right {
+    if @lacks(right) { result.lacks(right) }
+  }
 
   bits = @bytes.load_le64(at)
   if not @is_tagged(at / slot_size) { return :number(Int.wrap(bits)) }
@@ -118,6 +127,10 @@ internal inline fn Memory.store_slot(edit self, at: Address, stored: Value) {
   require at % slot_size == 0, at + slot_size <= @bytes.size
   claim @bytes.size == old @bytes.size
   claim @load_slot(at) == stored
+  claim every right: Right {
+    if (old self).lacks(right) and stored.lacks(right) { @lacks(right) }
+  }
+
   claim every slot: Size {
     if @has_slot(slot) and slot != at / slot_size { @is_tagged(slot) == (old self).is_tagged(slot) }
   }
@@ -133,6 +146,10 @@ internal inline fn Memory.store_slot(edit self, at: Address, stored: Value) {
       @tags[(at / slot_size) >> 3] |= tag_mask(at / slot_size)
     }
   }
+
+  prove every slot in 0..@bytes.size / 8 {
+    if slot != at / 8 { @bits_in(slot) == (old self).bits_in(slot) }
+  }
 }
 
 internal spec fn Memory.has_slot(self, slot: Int) -> Bool { 8 * slot < @bytes.size }
@@ -144,5 +161,16 @@ internal spec fn Memory.only_lost_tags_in(self, before: Memory, start: Int, end:
       @is_tagged(slot)
         == (before.is_tagged(slot) and max(start, 8 * slot) >= min(end, 8 * slot + 8))
     }
+  }
+}
+
+spec fn Memory.bits_in(self, slot: Int) -> u64 { @bytes.load_le64(8 * slot) }
+
+// No pointer that's stored here grants the right.
+internal spec fn Memory.lacks(self, right: Right) -> Bool {
+  every slot in 0..@bytes.size / 8 {
+    not (@is_tagged(slot)
+      and Pointer.from_bits(@bits_in(slot)) is some(held)
+      and held.grants(right))
   }
 }

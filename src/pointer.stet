@@ -53,6 +53,14 @@ pub spec fn Pointer.is_within(self, parent: Pointer) -> Bool {
     and (@permissions & ~parent.permissions) == 0
 }
 
+// The right to do one thing at one address.
+internal spec data Right { permission: Permission, address: Int }
+
+// A sealed pointer counts, since a protected call could open it.
+internal spec fn Pointer.grants(self, right: Right) -> Bool {
+  @allows(right.permission) and @bounds.base <= right.address < @bounds.top
+}
+
 // Returns the address of the `size` bytes at `offset`, if the pointer may be used on them.
 pub inline fn Pointer.authorize(self, permission: Permission, offset: Int, size: Int) -> Address
     fails Cause {

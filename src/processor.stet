@@ -4,7 +4,7 @@ import ./bounds { Address, Bounds, Length }
 import ./fault { Cause, Fault, Overreach }
 import ./instruction { Instruction, Register, instruction_size, register_count }
 import ./memory { Memory, Width }
-import ./pointer { Permission, Pointer, all_permissions, open_pair }
+import ./pointer { Permission, Pointer, Right, all_permissions, open_pair }
 import ./registers { Registers }
 import ./value { Value }
 
@@ -42,8 +42,11 @@ internal fn Processor.run(edit self, edit memory: Memory, max_steps: Size) -> Ou
   claim terminates
   claim never allocates
   claim @steps <= max_steps
+  claim @stayed_confined(memory, old self, old memory)
 
   for done in 0..max_steps {
+    invariant @stayed_confined(memory, old self, old memory)
+
     next = @step(edit memory) catch cause {
       @steps = done
       return :faulted(Fault { pc: @pc, cause })
@@ -66,6 +69,10 @@ type Next = go_to(Address) | halt(Register)
 
 inline fn Processor.step(edit self, edit memory: Memory) -> Next fails Cause {
   claim if fails { identical(self, old self) and identical(memory, old memory) }
+
+  claim every right: Right {
+    if (old self).lacks(old memory, right) { @lacks(memory, right) }
+  }
 
   // Whatever the instruction is, it only changes bytes that some register had the right to.
   claim memory.bytes.size == old memory.bytes.size
@@ -231,4 +238,27 @@ fn quotient(dividend: Int, divisor: Int) -> Int fails Cause {
 fn unsigned_quotient(dividend: Int, divisor: Int) -> Int fails Cause {
   if divisor == 0 { fail :division_by_zero }
   Int.wrap(u64.wrap(dividend) / u64.wrap(divisor))
+}
+
+// No pointer anywhere in the processor or its memory grants the right.
+internal spec fn Processor.lacks(self, memory: Memory, right: Right) -> Bool {
+  @registers.lack(right) and not @code.grants(right) and memory.lacks(right)
+}
+
+// No right has appeared since the earlier state, and no byte has changed without one.
+internal spec fn Processor.stayed_confined(
+  self,
+  memory: Memory,
+  earlier: Processor,
+  earlier_memory: Memory,
+) -> Bool {
+  memory.bytes.size == earlier_memory.bytes.size
+    and (every right: Right {
+      if earlier.lacks(earlier_memory, right) { @lacks(memory, right) }
+    })
+    and every address in 0..memory.bytes.size {
+      if earlier.lacks(earlier_memory, Right { permission: :store, address }) {
+        memory.bytes[address] == earlier_memory.bytes[address]
+      }
+    }
 }

@@ -2,7 +2,7 @@
 // arithmetic can read it without testing the tag.
 import ./fault { Cause }
 import ./instruction { Register, register_count }
-import ./pointer { Pointer }
+import ./pointer { Pointer, Right }
 import ./value { Value }
 
 internal type Registers {
@@ -25,6 +25,10 @@ internal inline fn Registers.pointer(self, register: Register) -> Pointer fails 
 
 // r0 is always 0.
 internal inline fn Registers.set(edit self, register: Register, content: Value) {
+  claim every right: Right {
+    if (old self).lack(right) and content.lacks(right) { @lack(right) }
+  }
+
   if register == 0 { return }
   @numbers[register] = content.as_number()
   @pointers[register] = if content is :pointer(genuine) { genuine } else { none }
@@ -36,5 +40,11 @@ internal spec fn Registers.may_store_at(self, address: Int) -> Bool {
       and held.seal == 0
       and held.allows(:store)
       and held.bounds.base <= address < held.bounds.top
+  }
+}
+
+internal spec fn Registers.lack(self, right: Right) -> Bool {
+  every register in 0..register_count {
+    not (@pointers[register] is some(held) and held.grants(right))
   }
 }

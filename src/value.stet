@@ -1,4 +1,4 @@
-import ./pointer { Pointer }
+import ./pointer { Pointer, Right }
 
 // What a register or a slot of memory holds. The case is the hidden tag.
 pub type Value = number(Int) | pointer(Pointer)
@@ -9,4 +9,8 @@ pub fn Value.as_number(self) -> Int {
     :number(number) => number
     :pointer(genuine) => genuine.address
   }
+}
+
+internal spec fn Value.lacks(self, right: Right) -> Bool {
+  not (self is :pointer(genuine) and genuine.grants(right))
 }
