@@ -53,12 +53,13 @@ pub spec fn Pointer.is_within(self, parent: Pointer) -> Bool {
     and (@permissions & ~parent.permissions) == 0
 }
 
-// The right to do one thing at one address.
-internal spec data Right { permission: Permission, address: Int }
+// The right to do one thing at one address. A sealed pointer grants it only if `counts_sealed`.
+internal spec data Right { permission: Permission, address: Int, counts_sealed: Bool }
 
-// A sealed pointer counts, since a protected call could open it.
 internal spec fn Pointer.grants(self, right: Right) -> Bool {
-  @allows(right.permission) and @bounds.base <= right.address < @bounds.top
+  @allows(right.permission)
+    and @bounds.base <= right.address < @bounds.top
+    and (right.counts_sealed or @seal == 0)
 }
 
 // Returns the address of the `size` bytes at `offset`, if the pointer may be used on them.
