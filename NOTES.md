@@ -12,3 +12,14 @@
 5. A sealed pointer can be passed around, but only a protected call opens it.
 6. A fault names the instruction that caused it, and that instruction has changed nothing.
 7. No program bytes can crash or hang the program that hosts the processor.
+
+## Other rules
+- Nothing is allocated at address 0, so 0 can stand for null. Allocations are aligned to at least 8 bytes, and are never freed.
+- One key covers at most 127 seals, since a longer key's bounds would be rounded.
+- A jump to a bad target faults at the jump. Running off the end of the code faults at the address after it.
+- After a halt or a fault, the processor stays at that instruction, so running it again repeats the instruction.
+- Bytes at the end of a program that don't make a whole instruction aren't loaded, and reaching them faults.
+- An instruction ignores the fields that it doesn't use, but a register number above 31 is illegal in any of them.
+- Any pointer that may load or store numbers may load or store pointers too. A pointer that's loaded keeps its own permissions.
+- `store64` of a pointer stores only its address. `load64` of a stored pointer gives all 64 of its bits, as a number.
+- `padded_length` and `alignment_for` trap on a length that's negative, or larger than the address space.

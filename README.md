@@ -1,2 +1,103 @@
 # tether
-An invented capability processor, as a Stet package. Its pointers carry compressed bounds and a hidden validity tag.
+An invented capability processor, as a Stet package, for testing a safe runtime on hardware that checks every pointer. A 64-bit pointer carries its own compressed bounds, and a hidden tag marks it as genuine, at one bit for each 8 bytes of memory. An access that's out of range, or through a forged address, traps at once.
+
+Add it to your program with `stet add PATH/TO/tether local/tether`.
+
+```stet
+import local/tether
+
+const overflow = """
+  narrow_exact r2, r1, 16  ; r1 points to the program's data. Take 16 bytes of it.
+  set r3, 42
+  store64 r3, r2, 8        ; This fits.
+  store64 r3, r2, 9        ; This is one byte too far.
+  halt r3
+  """
+
+fn main() {
+  match tether.run(tether.assemble(overflow), data_size: 64, max_steps: 1000) {
+    :halted(answer) => Console.print("{answer.as_number()}")
+    :faulted(fault) => Console.print("{fault}")
+    :out_of_steps => Console.print("it didn't finish")
+  }
+}
+```
+```text
+fault at 0x20: out of bounds: 8 bytes at 0x39, outside 0x30..0x40
+```
+
+demo/main.stet is a protected allocator with clients that attack it. To try it, run `stet build demo/main.stet -o tmp/demo && tmp/demo`.
+
+## Machines
+Use a `Machine` to run several modules together, to pause a program, or to look at its state. The host is trusted: it hands out the first pointers, and should use each only on the machine that made it.
+
+| Call | What it does |
+|-|-|
+| `Machine.new(size)`, `Machine.with_room_for(sizes)` | Makes a machine with up to 4,064 MiB of memory. |
+| `load_program(bytes)` | Returns a pointer that can only run the program. |
+| `allocate(size)` | Returns a pointer to zeroed memory of its own, padded to a length that has exact bounds. Pass `is_executable: true` for generated code. |
+| `new_key(count)` | Returns a key to `count` unused seals, or by default to one. There are 255 in all. |
+| `start(entry, arguments)` | Puts the arguments in r1 and up, and clears the other registers. |
+| `run(max_steps)` | Returns `:halted(value)`, `:faulted(fault)` or `:out_of_steps`. After the last, call it again to go on. |
+| `register(n)`, `pc()`, `steps()` | Show the processor's state, and how many instructions the last run finished. |
+| `load_bytes`, `store_bytes`, `load_slot`, `store_slot` | Reach memory through a pointer, with the same checks as a program. |
+
+The host derives pointers with `offset_by`, `narrowed`, `narrowed_exactly`, `restricted` and `sealed_with`. A `Fault` has the instruction's address as `pc`, and one of the causes in src/fault.stet.
+
+## Pointers
+| Bits | 63–56 | 55–52 | 51–41 | 40–32 | 31–0 |
+|-|-|-|-|-|-|
+| Field | seal, or 0 | permissions | length | part of the base | address |
+
+The permissions are load (1), store (2), execute (4) and seal (8).
+
+**Bounds** lie on multiples of a *granule*, the smallest power of two that makes the object fewer than 128 granules long. So an object of under 128 bytes can start and end anywhere, one of 1,000 bytes has a granule of 8, and one of 1 MiB has a granule of 16 KiB. The address may leave the bounds, within a window of 512 granules that starts 128 below the base. Moving it out of that window, or out of the address space, traps.
+
+**A sealed pointer** can be copied, stored and inspected, but not used or changed. A *key* is a pointer with permission to seal, whose address is the seal's number. A module seals its entry point and its private object with one key, and hands out both. `invoke` opens the pair and enters the module in one step. It clears no registers, so the module should clear its own before it returns. A return pointer isn't sealed, and has the bounds and permissions of the caller's code. To keep those private, link to r0, and pass a sealed pair to be called back through.
+
+## Instructions
+The registers r0 to r31 each hold a 64-bit number or a pointer, and r0 is always 0. Wherever a number is needed, a pointer counts as its address. Numbers wrap, and are little-endian in memory.
+
+An instruction is 8 aligned bytes: the opcode, the registers `x`, `y` and `z`, and a signed 32-bit immediate. The operand `n` is `z` plus the immediate. In assembly it's written `5`, `0x1f`, `r2`, `r2 + 5`, `r2 - 5`, or a label, which stands for its distance in bytes. `name:` defines a label, and `;` starts a comment. A compiler can use `Instruction.encode` instead.
+
+| Opcodes, in hex | Instructions | Effect |
+|-|-|-|
+| 01 | `halt x` | Stops, with x as the result. |
+| 02 | `move x, y` | Copies y to x, with its tag. |
+| 03 | `set x, n` | Sets x to the number n. |
+| 10–16 | `add sub mul div divu rem remu x, y, n` | x = y op n. `u` means unsigned. Division rounds toward 0, and traps if n is 0. |
+| 17–1c | `bit_and bit_or bit_xor shl shr sar x, y, n` | x = y op n. Shifts use the low 6 bits of n, and `sar` keeps the sign. |
+| 20–25 | `beq bne blt bge bltu bgeu x, y, n` | Compares x with y, and may jump n bytes from this instruction. |
+| 26, 27 | `jump n`, `jump_to y` | Jumps within the running code's bounds, or to the pointer y. |
+| 28, 29 | `call x, n`, `call_to x, y` | The same, with a return pointer in x. |
+| 2a | `point_to x, n` | Points x to the code n bytes from this instruction. |
+| 2b | `invoke x, y, z` | The protected call. y and z need the same seal, and only y may be executable. Puts a return pointer in x, opens z into r31, and jumps to y. |
+| 30–33 | `load8 load16 load32 load64 x, y, n` | Loads an unsigned number from y + n, aligned or not. |
+| 38–3b | `store8 store16 store32 store64 x, y, n` | Stores a number at y + n, and clears the tag of each slot that it touches. |
+| 34, 3c | `load_slot store_slot x, y, n` | Loads or stores the 8 aligned bytes at y + n, with their tag. |
+| 40 | `offset x, y, n` | x is y, moved by n bytes. |
+| 41, 42 | `narrow narrow_exact x, y, n` | x is y, limited to n bytes from its address. If that can't be represented, the first rounds outward and the second traps. |
+| 43 | `restrict x, y, n` | x is y, less any permission that isn't in n. |
+| 44 | `seal x, y, z` | x is y, sealed with the key z. |
+| 50 | `get_tag x, y` | x is 1 if y is a pointer, and otherwise 0. |
+| 51–54 | `get_base get_length get_permissions get_seal x, y` | Inspects the pointer y. |
+| 58, 59 | `padded_length alignment_for x, n` | The length and alignment that give an object of n bytes exact bounds. |
+
+bench/main.stet measures about 150 to 400 million instructions a second on one core of a shared server. Filling the largest memory with 528 million pointers and following them all takes about 25 seconds.
+
+## What's proved
+For every pointer:
+- A derived pointer never reaches beyond its parent's range, even after rounding, and never gains a permission. Rounding covers what was asked for, and adds at most 1/31 to its length.
+- A request for exact bounds gets exactly those if the parent is unsealed and contains them, and they can be represented. Otherwise it's refused.
+- The access check passes just when the pointer is unsealed, has the permission, and covers every byte.
+- A pointer that's stored reads back the same. Writing ordinary data clears the tag of every slot that it touches, and of no other, and an untagged slot never loads as a pointer.
+
+For every program:
+- It never gains a permission at an address, unless a pointer in the processor or its memory already had that one there. Only `invoke` can make a sealed pointer's permissions usable.
+- An instruction changes a byte only if some register holds an unsealed pointer that may store there.
+- An instruction that faults changes nothing.
+- A run ends, and doesn't allocate. No index or sum in the package can fail.
+
+## What's only tested or checked
+- What each instruction computes, that it checks the pointer that it names, and which fault it reports are tested, by examples and by running random programs beside the plain model in tests/. The assembler is tested too.
+- Two facts are checked as the processor runs, and would panic if they were false: a tagged slot holds a well-formed pointer, and a key covers only seals' numbers.
