@@ -72,9 +72,9 @@ pub fn Bounds.rounded_out(self) -> Bounds {
 }
 
 fn Bounds.aligned(self, exponent: Exponent) -> Bounds {
-  claim result.contains(self) and result.is_aligned(exponent) by { cases exponent }
-  claim if @is_aligned(exponent) { result == self } by { cases exponent }
-  claim result.length() < @length() + (2 << exponent) by { cases exponent }
+  claim result.contains(self) and result.is_aligned(exponent)
+  claim if @is_aligned(exponent) { result == self }
+  claim result.length() < @length() + (2 << exponent)
 
   mask = (1 << exponent) - 1
   Bounds { base: @base & ~mask, top: (@top + mask) & ~mask }
@@ -98,7 +98,6 @@ proof fn aligning_stays_inside(parent: Bounds, request: Bounds, exponent: Expone
   claim parent.contains(request.aligned(exponent))
 
   prove parent.is_aligned(exponent)
-  prove parent.contains(request.aligned(exponent)) by { cases exponent }
 }
 
 // Whether a pointer with these bounds can hold this address, and still be decompressed.
@@ -137,7 +136,7 @@ internal fn decompress(compressed: CompressedBounds, address: Address) -> Bounds
 
 internal proof fn compression_is_lossless(bounds: Bounds, address: Address) {
   require bounds.is_representable(), bounds.window_has(address)
-  claim decompress(bounds.compress(), address) == bounds by { cases exponent_for(bounds.length()) }
+  claim decompress(bounds.compress(), address) == bounds
 }
 
 // The shortest representable length that's at least this long. An object that's padded to it, and

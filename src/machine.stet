@@ -50,7 +50,6 @@ fn place(size: Size, start: Address, limit: Size) -> Bounds fails OutOfMemory {
   base = start.round_up(max(alignment_for(length), slot_size))
   top = Address.of(base + padded_length(length)) else fail OutOfMemory { size }
   if top > limit { fail OutOfMemory { size } }
-  prove base % alignment_for(length) == 0
   proof bounds.padded_object_is_exact(length, Bounds { base, top })
   Bounds { base, top }
 }
