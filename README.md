@@ -96,7 +96,7 @@ For every program:
 - It never gains a permission at an address, unless a pointer in the processor or its memory already had that one there. Only `invoke` can make a sealed pointer's permissions usable.
 - An instruction changes a byte only if some register holds an unsealed pointer that may store there.
 - An instruction that faults changes nothing.
-- A run ends, and doesn't allocate. No index or sum in the package can fail.
+- A run ends, and doesn't allocate. No index, shift or conversion in it can panic.
 
 ## What's only tested or checked
 - What each instruction computes, that it checks the pointer that it names, and which fault it reports are tested, by examples and by running random programs beside the plain model in tests/. The assembler is tested too.
