@@ -40,11 +40,17 @@ fn Runtime.try_client(edit self, title: Str, lines: [Str]) {
   Console.print(title)
   match @machine.run(max_steps: 1000) {
     :halted(answer) => Console.print("  halted with {answer.as_number()}")
-    :faulted(fault) => {
-      culprit = Instruction.decode(program.load_le64(fault.pc - entry.address))
-      Console.print("  `{culprit else panic("it was assembled")}` trapped: {fault.cause}")
-    }
+    :faulted(fault) =>
+      Console.print("  {culprit(program, fault.pc - entry.address)} trapped: {fault.cause}")
     :out_of_steps => Console.print("  stopped after {@machine.steps()} steps")
+  }
+}
+
+fn culprit(program: [u8], position: Int) -> Text {
+  if program.le64(position) is some(word) and Instruction.decode(word) is some(instruction) {
+    "`{instruction}`"
+  } else {
+    "code outside the client"
   }
 }
 

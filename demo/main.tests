@@ -16,3 +16,12 @@ test "the honest client gets its answer, and each of the others is stopped" {
     "stopped after 1000 steps",
   ]
 }
+
+test "a fault in the allocator is reported too" {
+  var stdout = FakeStdout.new(), runtime = Runtime.new()
+  with Console = edit stdout {
+    runtime.try_client("Too much", ["set r3, 5000", "invoke r30, r1, r2"])
+  }
+
+  expect stdout.out.contains("code outside the client trapped: out of bounds: 5,000 bytes")
+}
