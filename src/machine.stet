@@ -12,6 +12,10 @@ import ./value { Value }
 const first_address = slot_size
 
 pub type Machine { cpu: Processor, ram: Memory, next_free: Address, last_seal: u8 = 0 }
+  // Memory and seals that have been handed out are never handed out again.
+  claim every method {
+    @next_free >= old @next_free and @last_seal >= old @last_seal
+  }
 
 pub data OutOfMemory { size: Size }
 
@@ -66,6 +70,12 @@ pub fn Machine.allocate(edit self, size: Size, is_executable: Bool = false) -> P
     @next_free == old @next_free
   }
 
+  claim if succeeds {
+    result.may_only(if is_executable { [:load, :store, :execute] } else { [:load, :store] })
+  }
+
+  claim identical(self, Machine { ..old self, next_free: @next_free })
+
   range = place(size, @next_free, @ram.bytes.size)
   @next_free = range.top
   execute = if is_executable { Permission.execute.mask } else { 0 }
@@ -74,6 +84,11 @@ pub fn Machine.allocate(edit self, size: Size, is_executable: Bool = false) -> P
 
 // Copies a program into memory, and returns a pointer that can only run it.
 pub fn Machine.load_program(edit self, program: [u8]) -> Pointer fails OutOfMemory {
+  claim if succeeds { result.may_only([:execute]) }
+  claim if succeeds {
+    old @next_free <= result.bounds.base and result.bounds.top == @next_free
+  }
+
   // A last instruction that's cut short is left out, or the padding could complete it.
   instructions = program[..program.size.round_down(instruction_size)]
   range = @allocate(instructions.size).bounds
@@ -87,6 +102,9 @@ pub fn Machine.new_key(edit self, count: SealCount = 1) -> Pointer fails OutOfSe
   claim if succeeds {
     result.bounds.base > old @last_seal and result.bounds.top == @last_seal + 1
   }
+
+  // Seals' numbers are addresses too, so any other permission would reach the memory there.
+  claim if succeeds { result.may_only([:seal]) and result.bounds.length() == count }
 
   if count > max_seal - @last_seal { fail OutOfSeals {} }
   first = Int(@last_seal) + 1

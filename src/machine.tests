@@ -63,3 +63,11 @@ test "a machine that wasn't started faults" {
   var machine = Machine.new(each(0, 64))
   expect machine.run(1) is :faulted(Fault { pc: 0, cause: :out_of_bounds(_) })
 }
+
+test "each of the first pointers has just the permissions that its job needs" {
+  var machine = Machine.new(64)
+  expect machine.allocate(8).permissions == 0b0011
+  expect machine.allocate(8, is_executable: true).permissions == 0b0111
+  expect machine.load_program(assemble("halt r0")).permissions == 0b0100
+  expect machine.new_key(each(1, 127)).permissions == 0b1000
+}

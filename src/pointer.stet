@@ -37,6 +37,14 @@ internal fn Pointer.root(range: Bounds, permissions: Permissions) -> Pointer {
 }
 
 pub fn Pointer.allows(self, permission: Permission) -> Bool {
+  // Most other claims call this, so it's pinned to the documented bits.
+  claim result == match permission {
+    :load => @permissions % 2 == 1
+    :store => @permissions / 2 % 2 == 1
+    :execute => @permissions / 4 % 2 == 1
+    :seal => @permissions / 8 == 1
+  }
+
   (@permissions & permission.mask) != 0
 }
 
@@ -51,6 +59,11 @@ pub spec fn Pointer.is_within(self, parent: Pointer) -> Bool {
   parent.bounds.base <= @bounds.base
     and @bounds.top <= parent.bounds.top
     and (@permissions & ~parent.permissions) == 0
+}
+
+// Whether it's unsealed, and has these permissions and no others.
+internal spec fn Pointer.may_only(self, granted: [Permission]) -> Bool {
+  @seal == 0 and every permission: Permission { @allows(permission) == granted.has(permission) }
 }
 
 // The right to do one thing at one address. A sealed pointer grants it only if `counts_sealed`.

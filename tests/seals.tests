@@ -72,6 +72,13 @@ test "only a key can seal, and only with its own seals" {
     == "fault at 0x10: out of bounds: 1 byte at 0x1, outside 0x2..0x3"
 }
 
+test "a key can't reach the memory at its seals' numbers, and code isn't a key" {
+  (attempt, permission) =
+    each(("store8 r0, r4, 0", "store"), ("jump_to r4", "execute"), ("seal r6, r3, r5", "seal"))
+  expect run_client(["point_to r5, 0", attempt])
+    == "fault at 0x10: the pointer has no permission to {permission}"
+}
+
 test "erasing the seal's byte in memory leaves no pointer" {
   expect run_client([
     "store_slot r2, r3, 0",
