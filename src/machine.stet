@@ -89,6 +89,10 @@ pub fn Machine.load_program(edit self, program: [u8]) -> Pointer fails OutOfMemo
     old @next_free <= result.bounds.base and result.bounds.top == @next_free
   }
 
+  claim if succeeds {
+    @ram.only_changed_in(old @ram, result.bounds.base, result.bounds.top)
+  }
+
   // A last instruction that's cut short is left out, or the padding could complete it.
   instructions = program[..program.size.round_down(instruction_size)]
   range = @allocate(instructions.size).bounds
@@ -140,20 +144,49 @@ pub fn Machine.steps(self) -> Int { @cpu.steps }
 // The host reaches memory through pointers too, with the same checks as a program.
 
 pub fn Machine.load_bytes(self, through: Pointer, offset: Int, size: Size) -> List<u8> fails Cause {
+  spec start = through.address + offset
+
+  claim succeeds == @ram.permits(through, :load, start, size)
+  claim if succeeds { result == @ram.bytes[start..start + size] }
+
   at = @ram.locate(through, :load, offset, size)
   copy @ram.bytes[at..at + size]
 }
 
 pub fn Machine.store_bytes(edit self, through: Pointer, offset: Int, contents: [u8]) fails Cause {
+  spec start = through.address + offset
+  spec end = start + contents.size
+
+  claim succeeds == (old @ram).permits(through, :store, start, contents.size)
+  claim if fails { identical(self, old self) }
+  claim if succeeds {
+    @ram.only_changed_in(old @ram, start, end) and @ram.bytes[start..end] == contents
+  }
+
+  claim if succeeds { @ram.only_lost_tags_in(old @ram, start, end) }
+
   at = @ram.locate(through, :store, offset, contents.size)
   @ram.store_bytes(at, contents)
 }
 
 pub fn Machine.load_slot(self, through: Pointer, offset: Int) -> Value fails Cause {
+  spec start = through.address + offset
+
+  claim succeeds == (@ram.permits(through, :load, start, 8) and start % 8 == 0)
+  claim if succeeds { result == @ram.load_slot(start) }
+
   @ram.load_slot(@ram.locate_slot(through, :load, offset))
 }
 
 pub fn Machine.store_slot(edit self, through: Pointer, offset: Int, stored: Value) fails Cause {
+  spec start = through.address + offset
+
+  claim succeeds == ((old @ram).permits(through, :store, start, 8) and start % 8 == 0)
+  claim if fails { identical(self, old self) }
+  claim if succeeds {
+    @ram.only_changed_in(old @ram, start, start + 8) and @ram.load_slot(start) == stored
+  }
+
   at = @ram.locate_slot(through, :store, offset)
   @ram.store_slot(at, stored)
 }

@@ -31,6 +31,23 @@ test "the host's accesses are checked, and its data clears tags too" {
   expect machine.load_slot(area, 8) is :number(_)
 }
 
+test "the host needs permission to load for a load, and to store for a store" {
+  var machine = Machine.new(64)
+  area = machine.allocate(16)
+  read_only = area.restricted(Permission.load.mask)
+  write_only = area.restricted(Permission.store.mask)
+  machine.store_slot(write_only, 0, :pointer(area))
+  machine.store_bytes(write_only, 8, "a")
+
+  expect machine.store_slot(read_only, 0, :number(1)) fails :missing_permission(:store)
+  expect machine.store_bytes(read_only, 8, "b") fails :missing_permission(:store)
+  expect machine.load_slot(write_only, 0) fails :missing_permission(:load)
+  expect machine.load_bytes(write_only, 8, 1) fails :missing_permission(:load)
+
+  expect machine.load_slot(read_only, 0) == :pointer(area)
+  expect machine.load_bytes(read_only, 8, 1) == ['a']
+}
+
 test "a program can't be read or changed, and data can't be run" {
   var machine = Machine.new(64)
   code = machine.load_program(assemble("halt r0"))

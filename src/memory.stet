@@ -71,6 +71,7 @@ internal inline fn Memory.load_number(self, at: Address, width: Width) -> Int {
 internal inline fn Memory.store_number(edit self, at: Address, width: Width, number: Int) {
   require at + width <= @bytes.size
   claim @only_lost_tags_in(old self, at, at + width)
+  claim @only_changed_in(old self, at, at + width)
   claim every right: Right {
     if (old self).lacks(right) { @lacks(right) }
   }
@@ -93,6 +94,8 @@ internal inline fn Memory.store_number(edit self, at: Address, width: Width, num
 internal fn Memory.store_bytes(edit self, at: Address, contents: [u8]) {
   require at + contents.size <= @bytes.size
   claim @only_lost_tags_in(old self, at, at + contents.size)
+  claim @only_changed_in(old self, at, at + contents.size)
+  claim @bytes[at..at + contents.size] == contents
 
   if contents.is_empty() { return }
   end = at + contents.size
@@ -125,14 +128,10 @@ internal inline fn Memory.load_slot(self, at: Address) -> Value {
 
 internal inline fn Memory.store_slot(edit self, at: Address, stored: Value) {
   require at % slot_size == 0, at + slot_size <= @bytes.size
-  claim @bytes.size == old @bytes.size
+  claim @only_changed_in(old self, at, at + slot_size)
   claim @load_slot(at) == stored
   claim every right: Right {
     if (old self).lacks(right) and stored.lacks(right) { @lacks(right) }
-  }
-
-  claim every slot: Size {
-    if @has_slot(slot) and slot != at / slot_size { @is_tagged(slot) == (old self).is_tagged(slot) }
   }
 
   match stored {
@@ -154,14 +153,39 @@ internal inline fn Memory.store_slot(edit self, at: Address, stored: Value) {
 
 internal spec fn Memory.has_slot(self, slot: Int) -> Bool { 8 * slot < @bytes.size }
 
+// Whether the pointer may be used on the `size` bytes at `at`, and this memory has them.
+internal spec fn Memory.permits(
+  self,
+  through: Pointer,
+  permission: Permission,
+  at: Int,
+  size: Int,
+) -> Bool {
+  through.may(permission, at, size) and at + size <= @bytes.size
+}
+
+// Each byte outside start..end is as it was before, and so is the tag of each slot outside it.
+internal spec fn Memory.only_changed_in(self, before: Memory, start: Int, end: Int) -> Bool {
+  @bytes.size == before.bytes.size
+    and (every at in 0..@bytes.size { start <= at < end or @bytes[at] == before.bytes[at] })
+    and every slot: Size {
+      if @has_slot(slot) and not overlaps(slot, start, end) {
+        @is_tagged(slot) == before.is_tagged(slot)
+      }
+    }
+}
+
 // Each slot with a byte in start..end is untagged, and every other tag is as it was before.
 internal spec fn Memory.only_lost_tags_in(self, before: Memory, start: Int, end: Int) -> Bool {
   @bytes.size == before.bytes.size and every slot: Size {
     if @has_slot(slot) {
-      @is_tagged(slot)
-        == (before.is_tagged(slot) and max(start, 8 * slot) >= min(end, 8 * slot + 8))
+      @is_tagged(slot) == (before.is_tagged(slot) and not overlaps(slot, start, end))
     }
   }
+}
+
+spec fn overlaps(slot: Int, start: Int, end: Int) -> Bool {
+  max(start, 8 * slot) < min(end, 8 * slot + 8)
 }
 
 spec fn Memory.bits_in(self, slot: Int) -> u64 { @bytes.load_le64(8 * slot) }

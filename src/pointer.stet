@@ -66,6 +66,11 @@ internal spec fn Pointer.may_only(self, granted: [Permission]) -> Bool {
   @seal == 0 and every permission: Permission { @allows(permission) == granted.has(permission) }
 }
 
+// Whether it may be used on all the `size` bytes that start at the address `at`.
+internal spec fn Pointer.may(self, permission: Permission, at: Int, size: Int) -> Bool {
+  @seal == 0 and @allows(permission) and @bounds.base <= at and at + size <= @bounds.top
+}
+
 // The right to do one thing at one address. A sealed pointer grants it only if `counts_sealed`.
 internal spec data Right { permission: Permission, address: Int, counts_sealed: Bool }
 
