@@ -30,6 +30,12 @@ test "inexact bounds are rounded out, or trap if they have to be exact" {
   expect pointer.narrowed_exactly(127).bounds == Bounds { base: 1001, top: 1128 }
 }
 
+test "rounding adds little to an object of any size" {
+  (start, length) = (each(0, 1, 123_456_789), each(1_000_001, 1 << 24, 3_000_000_001))
+  range = object(0, bounds.max_address).offset_by(start).narrowed(length).bounds
+  expect range.covers(start, length) and range.length() <= length + length / 31
+}
+
 test "rounding stops at the parent's ends" {
   parent = object(1000, 2008)
   expect parent.offset_by(1).narrowed(1006).bounds == parent.bounds
@@ -40,6 +46,12 @@ test "a dropped permission can't be regained" {
   read_only = object(0, 8).restricted(Permission.load.mask).restricted(15)
   expect read_only.authorize(:load, 0, 8) == 0
   expect read_only.authorize(:store, 0, 8) fails :missing_permission(:store)
+}
+
+test "restricting keeps just the permissions that are asked for" {
+  (held, keep) = (each(0..16), each(0..16))
+  parent = Pointer.root(Bounds { base: 1, top: 9 }, u8(held))
+  expect parent.restricted(u8(keep)) == Pointer.root(parent.bounds, u8(held & keep))
 }
 
 // 1,000 bytes are 125 granules of 2^3, so the length's code is 3 * 64 + 125.
