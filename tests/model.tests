@@ -138,6 +138,13 @@ pub fn Model.step(edit self) -> Word? fails Cause {
   none
 }
 
+fn Model.locate(self, register: Int, permission: Permission, offset: Int, size: Int) -> Int
+    fails Cause {
+  at = @capability(register).access(permission, offset, size)
+  if at + size > @bytes.size { fail :no_such_memory(at) }
+  at
+}
+
 fn Model.jump(edit self, target: Capability) fails Cause {
   _ = aligned(target.access(:execute, 0, 8))
   @pc = target
@@ -176,11 +183,11 @@ fn Model.execute(edit self) -> Word? fails Cause {
       @registers[x] = link
       @registers[31] = :genuine(Capability { ..object, seal: 0 })
     }
-    0x30..=0x33 => @registers[x] = :plain(@number_at(@capability(y).access(:load, n, width), width))
-    0x34 => @registers[x] = @word_at(aligned(@capability(y).access(:load, n, 8)))
-    0x38..=0x3b => @write(@capability(y).access(:store, n, width), width, @number(x))
+    0x30..=0x33 => @registers[x] = :plain(@number_at(@locate(y, :load, n, width), width))
+    0x34 => @registers[x] = @word_at(aligned(@locate(y, :load, n, 8)))
+    0x38..=0x3b => @write(@locate(y, :store, n, width), width, @number(x))
     0x3c => {
-      slot = aligned(@capability(y).access(:store, n, 8))
+      slot = aligned(@locate(y, :store, n, 8))
       @write(slot, 8, @number(x))
       if @registers[x] is :genuine(capability) {
         @write(slot, 8, capability.bits())

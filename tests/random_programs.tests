@@ -1,9 +1,10 @@
 // Runs random programs on the machine and on the model, and compares all of their state.
 import random
 import tether { Cause, Fault, Instruction, Machine, Opcode, Pointer, Register, Value }
+import /src/address_space { whole_address_space }
 import ./model { Capability, Model, Word }
 
-// Small enough to compare in full.
+// Small enough to compare in full. The programs get a pointer that goes far beyond it, too.
 const memory_size = 2048
 
 type Pair { machine: Machine, model: Model, code: Pointer, area: Pointer, key: Pointer }
@@ -48,6 +49,7 @@ fn Pair.restart(edit self) {
     @code.sealed_with(@key),
     @area.sealed_with(@key),
     @code,
+    whole_address_space(),
   ]
   arguments = pointers.map(pointer => Value.pointer(pointer))
   @machine.start(@code, arguments)
@@ -87,22 +89,21 @@ fn Pair.run(edit self, steps: Size) -> Ending {
 }
 
 fn Pair.compare_memory(self) {
-  for object in [@code, @area] {
-    (base, top) = (object.bounds.base, object.bounds.top)
-    expect @machine.load_bytes(object, 0, top - base) == @model.bytes[base..top]
-    for at in base..top by 8 {
-      expect word_of(@machine.load_slot(object, at - base)) == @model.word_at(at)
-    }
+  all = whole_address_space()
+  expect @machine.load_bytes(all, 0, memory_size) == @model.bytes
+  for at in 0..memory_size by 8 {
+    expect word_of(@machine.load_slot(all, at)) == @model.word_at(at)
   }
 }
 
 // With few registers, and numbers that are near the edges of things, instructions often interact.
 fn any_instruction(edit rng: random.Rng) -> Instruction {
   opcode = Opcode.all[rng.below(Opcode.all.size)]
-  immediate = match rng.below(8) {
+  immediate = match rng.below(9) {
     0..=2 => 8 * rng.below(4)
     3..=4 => rng.below(40) - 9
     5..=6 => rng.below(1600) - 300
+    7 => rng.below(1 << rng.below(32))
     else => rng.below(1 << 32) - (1 << 31)
   }
 
@@ -148,6 +149,24 @@ test "the machine agrees with the model" (seed: u64) { _ = compare_runs(seed, 10
 
 test "a long comparison gets every instruction to succeed" {
   expect compare_runs(1, 1000) == Set.of(Opcode.all)
+}
+
+// Random programs seldom move a pointer far, narrow it, and then store it.
+test "a pointer of any size agrees with the model, and survives a trip through memory" (seed: u64) {
+  var pair = Pair.new(), rng = random.new(seed)
+  pair.restart()
+  for _ in 0..20 {
+    opcode = [Opcode.offset, :narrow, :narrow_exact][rng.below(3)]
+    size = rng.below(1 << rng.below(32)) * if rng.below(4) == 0 { -1 } else { 1 }
+    lines =
+      "{opcode.name} r8, r{7 + rng.below(2)}, {size}\nstore_slot r8, r1, 0\nload_slot r8, r1, 0"
+    for word in tether.assemble(lines).load_le64s(word => word) {
+      pair.patch(word)
+      _ = pair.run(1)
+    }
+  }
+
+  pair.compare_memory()
 }
 
 test "any bytes end in a result, a fault or the step limit" (program: [u8], data_size: u16) {
