@@ -6,7 +6,7 @@
 
 pub module
 
-must only panic explicitly
+must not panic
 
 import ./src/assembler
 import ./src/bounds
@@ -55,6 +55,9 @@ pub fn assemble(source: Str) -> List<u8> fails AssemblyError { assembler.assembl
 // Runs a program on a new machine. r1 points to `data_size` zeroed bytes, which are padded as
 // `Machine.allocate` pads them.
 pub fn run(program: [u8], data_size: Size, max_steps: Size) -> Outcome fails OutOfMemory {
+  claim never panics
+  claim terminates
+
   var fresh = Machine.with_room_for([program.size, data_size])
   entry = fresh.load_program(program)
   area = fresh.allocate(data_size)

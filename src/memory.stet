@@ -13,6 +13,10 @@ internal type Width = Int where it is 1 | 2 | 4 | 8
 // Bit n of tags[i] is the tag of slot 8 * i + n.
 internal type Memory { internal readonly bytes: List<u8>, tags: List<u8> }
   where tags.size == (bytes.size + 63) / 64
+  // A tagged slot holds a pointer's bits. So a write clears a tag first, or sets it last.
+  claim every slot in 0..@bytes.size / 8 {
+    if @is_tagged(slot) { Pointer.from_bits(@bits_in(slot)) is not none }
+  }
 
 internal fn Memory.new(size: Length) -> Memory {
   claim result.bytes.size == size
@@ -76,6 +80,9 @@ internal inline fn Memory.store_number(edit self, at: Address, width: Width, num
     if (old self).lacks(right) { @lacks(right) }
   }
 
+  // An unaligned number can straddle two slots.
+  @clear_tag(at / slot_size)
+  @clear_tag((at + width - 1) / slot_size)
   match width {
     1 => @bytes[at] = u8.wrap(number)
     2 => @bytes.store_le16(at, u16.wrap(number))
@@ -83,9 +90,6 @@ internal inline fn Memory.store_number(edit self, at: Address, width: Width, num
     else => @bytes.store_le64(at, u64.wrap(number))
   }
 
-  // An unaligned number can straddle two slots.
-  @clear_tag(at / slot_size)
-  @clear_tag((at + width - 1) / slot_size)
   prove every slot in 0..@bytes.size / 8 {
     if @is_tagged(slot) { @bits_in(slot) == (old self).bits_in(slot) }
   }
@@ -99,12 +103,13 @@ internal fn Memory.store_bytes(edit self, at: Address, contents: [u8]) {
 
   if contents.is_empty() { return }
   end = at + contents.size
-  @bytes[at..end].copy_from(contents)
   for slot in at / slot_size..end.ceil_div(slot_size) {
     invariant @only_lost_tags_in(old self, at, slot * slot_size)
 
     @clear_tag(slot)
   }
+
+  @bytes[at..end].copy_from(contents)
 }
 
 inline fn Memory.clear_tag(edit self, slot: Size) {
@@ -136,18 +141,21 @@ internal inline fn Memory.store_slot(edit self, at: Address, stored: Value) {
 
   match stored {
     :number(number) => {
-      @bytes.store_le64(at, u64.wrap(number))
       @clear_tag(at / slot_size)
+      @bytes.store_le64(at, u64.wrap(number))
     }
     :pointer(genuine) => {
       proof pointer.bits_read_back(genuine)
       @bytes.store_le64(at, genuine.bits())
+      prove @bits_in(at / 8) == genuine.bits()
       @tags[(at / slot_size) >> 3] |= tag_mask(at / slot_size)
     }
   }
 
   prove every slot in 0..@bytes.size / 8 {
-    if slot != at / 8 { @bits_in(slot) == (old self).bits_in(slot) }
+    if slot != at / 8 {
+      @bits_in(slot) == (old self).bits_in(slot) and @is_tagged(slot) == (old self).is_tagged(slot)
+    }
   }
 }
 

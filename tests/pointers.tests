@@ -42,6 +42,11 @@ test "a narrowed pointer can't be widened again" {
     == "fault at 0x10: out of bounds: 17 bytes at 0x1000, outside 0x1000..0x1010"
 }
 
+test "a fault at the lowest number can be shown" {
+  expect run_lines(["set r2, 1", "shl r2, r2, 63", "narrow r1, r1, r2"])
+    == "fault at 0x18: out of bounds: -9,223,372,036,854,775,808 bytes at 0x1000, outside 0x1000..0x41000"
+}
+
 test "a pointer keeps its bounds in memory as far as it can stray, and traps beyond that" {
   through_memory = "store_slot r2, r1, 0\nload_slot r2, r1, 0\nhalt r2"
   (distance, expected) = each(
