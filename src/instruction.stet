@@ -95,6 +95,9 @@ pub fn Instruction.encode(self) -> u64 {
 
 // Returns none for an opcode or a register that doesn't exist.
 pub fn Instruction.decode(word: u64) -> Instruction? {
+  // The processor's claims rely on this to say which registers an instruction names.
+  claim if result is some(decoded) { decoded.encode() == word }
+
   if (word & 0xe0e0_e000) != 0 { return none }  // This tests all three registers at once.
 
   Instruction {

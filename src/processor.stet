@@ -1,5 +1,7 @@
 // The registers, and the loop that runs instructions. Each instruction makes all of its checks
 // before it changes anything, which is what keeps faults precise.
+part processor_rules
+
 import ./bounds { Address, Bounds, Length }
 import ./fault { Cause, Fault, Overreach }
 import ./instruction { Instruction, Register, instruction_size, register_count }
@@ -22,10 +24,12 @@ internal type Processor {
   // How many instructions the last run finished.
   internal readonly steps: Size = 0,
 }
+  // Its permission was checked on entry, so a fetch only has to check its bounds.
+  claim @code.seal == 0 and @code.allows(:execute)
 
 // A processor that has no code, and so faults at once.
 internal fn Processor.idle() -> Processor {
-  Processor { code: Pointer.root(Bounds { base: 0, top: 0 }, 0), pc: 0 }
+  Processor { code: Pointer.root(Bounds { base: 0, top: 0 }, Permission.execute.mask), pc: 0 }
 }
 
 // A processor that's about to run the instruction at `entry`, with the arguments in r1 and up.
@@ -68,7 +72,25 @@ internal fn Processor.run(edit self, edit memory: Memory, max_steps: Size) -> Ou
 type Next = go_to(Address) | halt(Register)
 
 inline fn Processor.step(edit self, edit memory: Memory) -> Next fails Cause {
+  spec was = old self
+  spec current = was.current(old memory)
+
   claim if fails { identical(self, old self) and identical(memory, old memory) }
+
+  // Nothing runs without the right to, and a jump to where there's none faults at the jump.
+  claim if succeeds { current is not none }
+  claim if succeeds and result is :go_to(pc) {
+    @code.may(:execute, pc, 8) or (pc == was.pc + 8 and @code == was.code)
+  }
+
+  // A load or a store succeeds just when the pointer that it names allows it.
+  claim if current is some(instruction) and was.access_by(instruction) is some(access) {
+    succeeds == was.may_access(old memory, instruction.y, access)
+  }
+
+  claim if succeeds and current is some(instruction) {
+    was.explains_memory(instruction, old memory, memory)
+  }
 
   // No instruction creates a right, and only `invoke` frees one from under a seal.
   spec is_invoke =
@@ -244,27 +266,4 @@ fn quotient(dividend: Int, divisor: Int) -> Int fails Cause {
 fn unsigned_quotient(dividend: Int, divisor: Int) -> Int fails Cause {
   if divisor == 0 { fail :division_by_zero }
   Int.wrap(u64.wrap(dividend) / u64.wrap(divisor))
-}
-
-// No pointer anywhere in the processor or its memory grants the right.
-internal spec fn Processor.lacks(self, memory: Memory, right: Right) -> Bool {
-  @registers.lack(right) and not @code.grants(right) and memory.lacks(right)
-}
-
-// No right has appeared since the earlier state, and no byte has changed without one.
-internal spec fn Processor.stayed_confined(
-  self,
-  memory: Memory,
-  earlier: Processor,
-  earlier_memory: Memory,
-) -> Bool {
-  memory.bytes.size == earlier_memory.bytes.size
-    and (every right: Right {
-      if right.counts_sealed and earlier.lacks(earlier_memory, right) { @lacks(memory, right) }
-    })
-    and every address in 0..memory.bytes.size {
-      if earlier.lacks(earlier_memory, Right { permission: :store, address, counts_sealed: true }) {
-        memory.bytes[address] == earlier_memory.bytes[address]
-      }
-    }
 }

@@ -9,6 +9,10 @@ internal type Registers {
   numbers: [Int; register_count] = [0; register_count],
   pointers: [Pointer?; register_count] = [none; register_count],
 }
+  claim @numbers[0] == 0 and @pointers[0] is none
+  claim every register in 0..register_count {
+    if @pointers[register] is some(held) { @numbers[register] == held.address }
+  }
 
 internal fn Registers.zeroed() -> Registers { Registers {} }
 
