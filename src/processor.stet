@@ -92,6 +92,40 @@ inline fn Processor.step(edit self, edit memory: Memory) -> Next fails Cause {
     was.explains_memory(instruction, old memory, memory)
   }
 
+  // Each new pointer comes from the one that the instruction names.
+  claim if succeeds and current is some(instruction) {
+    every register in 0..register_count {
+      if @registers.get(u8(register)) is :pointer(held) {
+        was.registers.get(u8(register)) == :pointer(held)
+          or was.explains_pointer(instruction, old memory, u8(register), held)
+      }
+    }
+  }
+
+  claim if succeeds and current is some(instruction) { was.explains_code(instruction, @code) }
+
+  // `invoke` needs a matching pair, and opens just that.
+  claim if succeeds and current is some(instruction) and instruction.opcode == :invoke {
+    was.registers.get(instruction.y) is :pointer(entry)
+      and was.registers.get(instruction.z) is :pointer(object)
+      and entry.seal != 0
+      and entry.seal == object.seal
+      and not object.allows(:execute)
+      and result == :go_to(entry.address)
+      and @registers.get(31) is :pointer(opened)
+      and was.is_opened(instruction.z, opened)
+  }
+
+  // An instruction that derives a pointer has just the outcome that src/pointer.stet proves.
+  claim if current is some(instruction)
+      and instruction.opcode is :offset | :narrow | :narrow_exact | :restrict | :seal {
+    if was.derived_by(instruction) returns child {
+      succeeds and (instruction.x == 0 or @registers.get(instruction.x) == :pointer(child))
+    } else {
+      fails
+    }
+  }
+
   // No instruction creates a right, and only `invoke` frees one from under a seal.
   spec is_invoke =
     (old memory).bytes.le64(old @pc) is some(word) and Instruction.decode(word)?.opcode == :invoke

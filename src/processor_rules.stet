@@ -65,6 +65,57 @@ spec fn Processor.explains_memory(
   }
 }
 
+// Whether the instruction may put this pointer in this register.
+spec fn Processor.explains_pointer(
+  self,
+  instruction: Instruction,
+  memory: Memory,
+  register: Register,
+  held: Pointer,
+) -> Bool {
+  Instruction { opcode, x, y, z, .. } = instruction
+  if opcode == :invoke and register == 31 { return @is_opened(z, held) }
+  register == x and match opcode {
+    :move => @registers.get(y) == :pointer(held)
+    :load_slot => @access_by(instruction) is some(access)
+      and @may_access(memory, y, access)
+      and memory.load_slot(access.start) == :pointer(held)
+    :offset | :narrow | :narrow_exact | :restrict | :seal =>
+      @registers.get(y) is :pointer(parent) and parent.seal == 0 and held.is_within(parent)
+    :call | :call_to | :point_to | :invoke => held.is_within(@code) and held.seal == 0
+    else => false
+  }
+}
+
+// Whether the instruction may leave the processor running in this code.
+spec fn Processor.explains_code(self, instruction: Instruction, code: Pointer) -> Bool {
+  match instruction.opcode {
+    :jump_to | :call_to => @registers.get(instruction.y) == :pointer(code)
+    :invoke => @is_opened(instruction.y, code)
+    else => code == @code
+  }
+}
+
+// Whether `opened` is this register's pointer, with no seal.
+spec fn Processor.is_opened(self, register: Register, opened: Pointer) -> Bool {
+  @registers.get(register) is :pointer(held)
+    and opened.is_same_under_seal(held)
+    and opened.seal == 0
+}
+
+spec fn Processor.derived_by(self, instruction: Instruction) -> Pointer fails Cause {
+  parent = @registers.pointer(instruction.y)
+  n = @operand(instruction)
+  match instruction.opcode {
+    :offset => parent.offset_by(n)
+    :narrow => parent.narrowed(n)
+    :narrow_exact => parent.narrowed_exactly(n)
+    :restrict => parent.restricted(u8(n & 15))
+    :seal => parent.sealed_with(@registers.pointer(instruction.z))
+    else => parent
+  }
+}
+
 // No pointer anywhere in the processor or its memory grants the right.
 internal spec fn Processor.lacks(self, memory: Memory, right: Right) -> Bool {
   @registers.lack(right) and not @code.grants(right) and memory.lacks(right)

@@ -27,6 +27,11 @@ test "a protected call opens the object for the code that has its seal" {
   expect run_client(["invoke r30, r1, r2", "invoke r30, r1, r2", "halt r9"]) == "2"
 }
 
+test "a protected call leaves even the pair's own registers sealed" {
+  expect run_client(["invoke r30, r1, r2", each("load8 r5, r2, 0", "jump_to r1")])
+    == "fault at 0x10: the pointer is sealed"
+}
+
 test "a sealed pointer can be moved and stored, and stays sealed" {
   passed_around = "move r5, r2\nstore_slot r5, r3, 0\nload_slot r6, r3, 0\ninvoke r30, r1, r6"
   expect run_client([passed_around, "get_seal r7, r6", "halt r7"]) == "1"
