@@ -76,6 +76,7 @@ internal inline fn Memory.store_number(edit self, at: Address, width: Width, num
   require at + width <= @bytes.size
   claim @only_lost_tags_in(old self, at, at + width)
   claim @only_changed_in(old self, at, at + width)
+  claim @holds_number(at, width, number)
   claim every right: Right {
     if (old self).lacks(right) { @lacks(right) }
   }
@@ -183,6 +184,19 @@ internal spec fn Memory.only_changed_in(self, before: Memory, start: Int, end: I
     }
 }
 
+// The bytes in start..end are the same in both, and so are the tags of their slots.
+internal spec fn Memory.agrees_in(self, other: Memory, start: Int, end: Int) -> Bool {
+  @bytes.size == other.bytes.size
+    and (every at in 0..@bytes.size {
+      if start <= at < end { @bytes[at] == other.bytes[at] }
+    })
+    and every slot: Size {
+      if @has_slot(slot) and overlaps(slot, start, end) {
+        @is_tagged(slot) == other.is_tagged(slot)
+      }
+    }
+}
+
 // Each slot with a byte in start..end is untagged, and every other tag is as it was before.
 internal spec fn Memory.only_lost_tags_in(self, before: Memory, start: Int, end: Int) -> Bool {
   @bytes.size == before.bytes.size and every slot: Size {
@@ -194,6 +208,13 @@ internal spec fn Memory.only_lost_tags_in(self, before: Memory, start: Int, end:
 
 spec fn overlaps(slot: Int, start: Int, end: Int) -> Bool {
   max(start, 8 * slot) < min(end, 8 * slot + 8)
+}
+
+// The `width` bytes at `at` are the low bytes of the number.
+internal spec fn Memory.holds_number(self, at: Int, width: Int, number: Int) -> Bool {
+  0 <= at <= @bytes.size - width and every i in 0..8 {
+    if i < width { @bytes[at + i] == u8.wrap(number >> (8 * i)) }
+  }
 }
 
 spec fn Memory.bits_in(self, slot: Int) -> u64 { @bytes.load_le64(8 * slot) }

@@ -45,7 +45,7 @@ spec fn Processor.may_access(self, memory: Memory, through: Register, access: Ac
     and (not access.is_slot or access.start % 8 == 0)
 }
 
-// Only a store changes memory, and only where it asked to. Ordinary data leaves no tag there.
+// Only a store changes memory. It writes x, just where it asked to, and a number leaves no tag.
 spec fn Processor.explains_memory(
   self,
   instruction: Instruction,
@@ -59,6 +59,11 @@ spec fn Processor.explains_memory(
           and after.load_slot(access.start) == @registers.get(instruction.x)
       } else {
         after.only_lost_tags_in(before, access.start, access.end)
+          and after.holds_number(
+            access.start,
+            access.end - access.start,
+            @registers.get(instruction.x).as_number(),
+          )
       }
   } else {
     identical(after, before)
@@ -137,4 +142,78 @@ internal spec fn Processor.stayed_confined(
         memory.bytes[address] == earlier_memory.bytes[address]
       }
     }
+}
+
+// How one instruction ended, and the state that it left.
+type Stepped { ending: Ending, cpu: Processor, memory: Memory }
+type Ending = finished(Next) | faulted(Cause)
+
+// This is only for claims, which can't call a function that edits its arguments.
+fn Processor.stepped(self, memory: Memory) -> Stepped {
+  var cpu = copy self, ram = copy memory
+  next = cpu.step(edit ram) catch cause {
+    return Stepped { ending: :faulted(cause), cpu, memory: ram }
+  }
+
+  Stepped { ending: :finished(next), cpu, memory: ram }
+}
+
+// The bytes that the current instruction loads, if the pointer that it names allows that.
+spec fn Processor.permitted_load(self, memory: Memory) -> Access? {
+  instruction = try @current(memory)
+  access = try @access_by(instruction)
+  if access.permission == :load and @may_access(memory, instruction.y, access) {
+    access
+  } else {
+    none
+  }
+}
+
+// An instruction reads only itself, if it may be run, and the bytes that it may load. Whatever the
+// other bytes and tags are, it ends the same way and leaves the same registers.
+pub proof fn reads_only_what_it_may(cpu: Processor, memory: Memory, other: Memory) {
+  require memory.bytes.size == other.bytes.size
+  require if cpu.code.may(:execute, cpu.pc, 8) { memory.agrees_in(other, cpu.pc, cpu.pc + 8) }
+  require if cpu.permitted_load(memory) is some(load) {
+    memory.agrees_in(other, load.start, load.end)
+  }
+
+  spec here = cpu.stepped(memory)
+  spec there = cpu.stepped(other)
+  claim here.ending == there.ending and identical(here.cpu, there.cpu)
+
+  if memory.permits(cpu.code, :execute, cpu.pc, 8) {
+    prove memory.bytes.load_le64(cpu.pc) == other.bytes.load_le64(cpu.pc)
+  }
+
+  prove cpu.current(memory) == cpu.current(other)
+  if cpu.permitted_load(memory) is some(load) {
+    width = load.end - load.start
+    prove memory.load_number(load.start, width) == other.load_number(load.start, width)
+    prove if load.is_slot { memory.load_slot(load.start) == other.load_slot(load.start) }
+  }
+
+  if cpu.current(memory) is some(instruction) {
+    prove here.ending == there.ending by { cases instruction.opcode }
+
+    // The opcodes are taken a few at a time, to keep each search short.
+    kept = identical(here.cpu, there.cpu)
+    match instruction.opcode {
+      :load_slot => { prove kept }
+      :load8 | :load16 | :load32 | :load64 => {
+        prove kept by { cases instruction.opcode }
+      }
+      :invoke => { prove kept }
+      :jump_to | :call | :call_to | :point_to => {
+        prove kept by { cases instruction.opcode }
+      }
+      :narrow => { prove kept }
+      :offset | :narrow_exact | :restrict | :seal => {
+        prove kept by { cases instruction.opcode }
+      }
+      else => {
+        prove kept by { cases instruction.opcode }
+      }
+    }
+  }
 }
