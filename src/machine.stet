@@ -11,7 +11,13 @@ import ./value { Value }
 // Nothing is allocated at address 0, so a program can use the number 0 for null.
 const first_address = slot_size
 
-pub type Machine { cpu: Processor, ram: Memory, next_free: Address, last_seal: u8 = 0 }
+pub type Machine {
+  cpu: Processor,
+  ram: Memory,
+  next_free: Address,
+  last_seal: u8 = 0,
+  last_steps: Size = 0,
+}
   // Memory and seals that have been handed out are never handed out again.
   claim every method {
     @next_free >= old @next_free and @last_seal >= old @last_seal
@@ -122,6 +128,7 @@ pub fn Machine.start(edit self, entry: Pointer, arguments: [Value]) fails Cause 
   require arguments.size < register_count
 
   @cpu = Processor.new(@ram, entry, arguments)
+  @last_steps = 0
 }
 
 // Runs at most `max_steps` instructions. After a halt or a fault, `pc` is still at that
@@ -130,8 +137,12 @@ pub fn Machine.run(edit self, max_steps: Size) -> Outcome {
   claim never panics
   claim terminates
   claim @cpu.stayed_confined(@ram, old @cpu, old @ram)
+  claim @cpu.ended_run(@ram, old @cpu, old @ram, result, @steps())
+  claim @steps() <= max_steps and (result != :out_of_steps or @steps() == max_steps)
 
-  @cpu.run(edit @ram, max_steps)
+  (outcome, steps) = @cpu.run(edit @ram, max_steps)
+  @last_steps = steps
+  outcome
 }
 
 pub fn Machine.register(self, number: Register) -> Value { @cpu.registers.get(number) }
@@ -141,7 +152,7 @@ pub fn Machine.pc(self) -> Address { @cpu.pc }
 
 // How many instructions the last call of `run` finished. A halt counts, and one that faults
 // doesn't.
-pub fn Machine.steps(self) -> Int { @cpu.steps }
+pub fn Machine.steps(self) -> Int { @last_steps }
 
 // The host reaches memory through pointers too, with the same checks as a program.
 

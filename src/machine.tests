@@ -76,6 +76,17 @@ test "a program that's out of steps carries on where it stopped" {
   }
 }
 
+test "a fault in a long run names its instruction, and running again repeats it" {
+  var machine = Machine.new(64)
+  entry = machine.load_program(assemble("again: sub r1, r1, 1\ndiv r2, r1, r1\njump again"))
+  machine.start(entry, [:number(5000)])
+  for steps in [3 * 4999 + 1, 0] {
+    expect machine.run(1 << 40)
+      == :faulted(Fault { pc: entry.address + 8, cause: :division_by_zero })
+    expect machine.steps() == steps and machine.register(2) == :number(1)
+  }
+}
+
 test "a machine that wasn't started faults" {
   var machine = Machine.new(each(0, 64))
   expect machine.run(1) is :faulted(Fault { pc: 0, cause: :out_of_bounds(_) })

@@ -21,8 +21,6 @@ internal type Processor {
   // The pointer that the running code was entered through. Its bounds limit fetches and branches.
   code: Pointer,
   internal readonly pc: Address,
-  // How many instructions the last run finished.
-  internal readonly steps: Size = 0,
 }
   // Its permission was checked on entry, so a fetch only has to check its bounds.
   claim @code.seal == 0 and @code.allows(:execute)
@@ -42,31 +40,27 @@ internal fn Processor.new(memory: Memory, entry: Pointer, arguments: [Value]) ->
   started
 }
 
-internal fn Processor.run(edit self, edit memory: Memory, max_steps: Size) -> Outcome {
+// Returns how the run ended, and how many instructions it finished.
+internal fn Processor.run(edit self, edit memory: Memory, max_steps: Size) -> (Outcome, Size) {
   claim terminates
   claim never allocates
-  claim @steps <= max_steps
+  claim result.1 <= max_steps and (result.0 != :out_of_steps or result.1 == max_steps)
+  claim @ended_run(memory, old self, old memory, result.0, result.1)
   claim @stayed_confined(memory, old self, old memory)
 
   for done in 0..max_steps {
     invariant @stayed_confined(memory, old self, old memory)
+    invariant identical((old self).after(old memory, done), (self, memory))
 
-    next = @step(edit memory) catch cause {
-      @steps = done
-      return :faulted(Fault { pc: @pc, cause })
-    }
+    next = @step(edit memory) catch cause { return (:faulted(Fault { pc: @pc, cause }), done) }
 
     match next {
       :go_to(pc) => @pc = pc
-      :halt(register) => {
-        @steps = done + 1
-        return :halted(@registers.get(register))
-      }
+      :halt(register) => return (:halted(@registers.get(register)), done + 1)
     }
   }
 
-  @steps = max_steps
-  :out_of_steps
+  (:out_of_steps, max_steps)
 }
 
 type Next = go_to(Address) | halt(Register)

@@ -7,7 +7,7 @@ fn outcome_of(source: Str, arguments: [Int]) -> Outcome {
   ram.store_bytes(0, program)
   entry = Pointer.root(Bounds { base: 0, top: program.size }, Permission.execute.mask)
   var started = Processor.new(ram, entry, arguments.map(number => Value.number(number)))
-  started.run(edit ram, 1000)
+  started.run(edit ram, 1000).0
 }
 
 test "arithmetic is on 64 bits, and wraps" {

@@ -158,6 +158,36 @@ fn Processor.stepped(self, memory: Memory) -> Stepped {
   Stepped { ending: :finished(next), cpu, memory: ram }
 }
 
+// The state after `count` instructions, or none if one of them halts or faults.
+spec fn Processor.after(self, memory: Memory, count: Int) -> (Processor, Memory)? {
+  if count <= 0 { return (self, memory) }
+  (cpu, ram) = try @after(memory, count - 1)
+  next = cpu.stepped(ram)
+  :finished(:go_to(pc)) = next.ending else return none
+  (Processor { ..next.cpu, pc }, next.memory)
+}
+
+// This is the state that `steps` instructions lead to from the earlier one, and nothing else has
+// changed it. If the outcome is a halt or a fault, the instruction at `pc` is the one that gives
+// it.
+internal spec fn Processor.ended_run(
+  self,
+  memory: Memory,
+  earlier: Processor,
+  earlier_memory: Memory,
+  outcome: Outcome,
+  steps: Int,
+) -> Bool {
+  passed = if outcome is :halted(_) { steps - 1 } else { steps }
+  identical(earlier.after(earlier_memory, passed), (self, memory)) and match outcome {
+    :halted(answer) => @current(memory) is some(instruction)
+      and instruction.opcode == :halt
+      and answer == @registers.get(instruction.x)
+    :faulted(fault) => fault.pc == @pc and @stepped(memory).ending == :faulted(fault.cause)
+    :out_of_steps => true
+  }
+}
+
 // The bytes that the current instruction loads, if the pointer that it names allows that.
 spec fn Processor.permitted_load(self, memory: Memory) -> Access? {
   instruction = try @current(memory)
