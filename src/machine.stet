@@ -126,6 +126,10 @@ pub fn Machine.new_key(edit self, count: SealCount = 1) -> Pointer fails OutOfSe
 // Memory stays as it is.
 pub fn Machine.start(edit self, entry: Pointer, arguments: [Value]) fails Cause {
   require arguments.size < register_count
+  claim succeeds
+    == ((old @ram).permits(entry, :execute, entry.address, 8) and entry.address % 8 == 0)
+  claim if succeeds { @cpu.starts_with(entry, arguments) } else { identical(self, old self) }
+  claim identical(@ram, old @ram)
 
   @cpu = Processor.new(@ram, entry, arguments)
   @last_steps = 0

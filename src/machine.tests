@@ -87,6 +87,24 @@ test "a fault in a long run names its instruction, and running again repeats it"
   }
 }
 
+test "a program finds nothing of the last one's in its registers" {
+  var machine = Machine.new(64)
+  entry = machine.load_program(assemble("halt r31"))
+  secret = Value.pointer(machine.allocate(8))
+  machine.start(entry, List.filled(31, secret))
+  expect machine.run(1) == :halted(secret)
+
+  machine.start(entry, [])
+  expect machine.steps() == 0 and machine.register(u8(each(0..32))) == :number(0)
+}
+
+test "the host can't start sealed code" {
+  var machine = Machine.new(64)
+  key = machine.new_key()
+  entry = machine.load_program(assemble("halt r0")).sealed_with(key)
+  expect machine.start(entry, []) fails :sealed
+}
+
 test "a machine that wasn't started faults" {
   var machine = Machine.new(each(0, 64))
   expect machine.run(1) is :faulted(Fault { pc: 0, cause: :out_of_bounds(_) })

@@ -34,6 +34,7 @@ internal fn Processor.idle() -> Processor {
 internal fn Processor.new(memory: Memory, entry: Pointer, arguments: [Value]) -> Processor
     fails Cause {
   require arguments.size < register_count
+  claim if succeeds { result.starts_with(entry, arguments) }
 
   var started = Processor { code: entry, pc: memory.locate_slot(entry, :execute, 0) }
   for index, argument in arguments { started.registers.set(u8(index + 1), argument) }

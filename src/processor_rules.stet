@@ -144,6 +144,13 @@ internal spec fn Processor.stayed_confined(
     }
 }
 
+// It's about to run `entry`, and holds the arguments and nothing else.
+internal spec fn Processor.starts_with(self, entry: Pointer, arguments: [Value]) -> Bool {
+  @code == entry and @pc == entry.address and every register in 0..register_count {
+    @registers.get(u8(register)) == (arguments.get(register - 1) else :number(0))
+  }
+}
+
 // How one instruction ended, and the state that it left.
 type Stepped { ending: Ending, cpu: Processor, memory: Memory }
 type Ending = finished(Next) | faulted(Cause)
