@@ -50,6 +50,7 @@ internal fn Processor.run(edit self, edit memory: Memory, max_steps: Size) -> (O
   claim @stayed_confined(memory, old self, old memory)
 
   for done in 0..max_steps {
+    // What each step keeps, the whole run keeps.
     invariant @stayed_confined(memory, old self, old memory)
     invariant identical((old self).after(old memory, done), (self, memory))
 

@@ -1,5 +1,5 @@
-// The terms that the processor's claims are stated in. They follow README.md and not the code, so
-// that a slip in one doesn't change the other.
+// The terms that the processor's claims are stated in, and the proof that a read needs a right.
+// They repeat parts of `step` on purpose, so that a slip there doesn't change the claims too.
 part of processor
 
 // The instruction at `pc`, if the running code may run it and the bytes there are one.
@@ -108,6 +108,7 @@ spec fn Processor.is_opened(self, register: Register, opened: Pointer) -> Bool {
     and opened.seal == 0
 }
 
+// The pointer that one of these instructions asks for.
 spec fn Processor.derived_by(self, instruction: Instruction) -> Pointer fails Cause {
   parent = @registers.pointer(instruction.y)
   n = @operand(instruction)
@@ -174,9 +175,8 @@ spec fn Processor.after(self, memory: Memory, count: Int) -> (Processor, Memory)
   (Processor { ..next.cpu, pc }, next.memory)
 }
 
-// This is the state that `steps` instructions lead to from the earlier one, and nothing else has
-// changed it. If the outcome is a halt or a fault, the instruction at `pc` is the one that gives
-// it.
+// This is just the state that `steps` instructions lead to from the earlier one. If the outcome is
+// a halt or a fault, the instruction at `pc` is the one that gives it.
 internal spec fn Processor.ended_run(
   self,
   memory: Memory,
@@ -186,13 +186,15 @@ internal spec fn Processor.ended_run(
   steps: Int,
 ) -> Bool {
   passed = if outcome is :halted(_) { steps - 1 } else { steps }
-  identical(earlier.after(earlier_memory, passed), (self, memory)) and match outcome {
-    :halted(answer) => @current(memory) is some(instruction)
-      and instruction.opcode == :halt
-      and answer == @registers.get(instruction.x)
-    :faulted(fault) => fault.pc == @pc and @stepped(memory).ending == :faulted(fault.cause)
-    :out_of_steps => true
-  }
+  passed >= 0
+    and identical(earlier.after(earlier_memory, passed), (self, memory))
+    and match outcome {
+      :halted(answer) => @current(memory) is some(instruction)
+        and instruction.opcode == :halt
+        and answer == @registers.get(instruction.x)
+      :faulted(fault) => fault.pc == @pc and @stepped(memory).ending == :faulted(fault.cause)
+      :out_of_steps => true
+    }
 }
 
 // The bytes that the current instruction loads, if the pointer that it names allows that.
@@ -246,6 +248,18 @@ pub proof fn reads_only_what_it_may(cpu: Processor, memory: Memory, other: Memor
       }
       :narrow => { prove kept }
       :offset | :narrow_exact | :restrict | :seal => {
+        prove kept by { cases instruction.opcode }
+      }
+      :store8 | :store16 | :store32 | :store64 | :store_slot => {
+        prove kept by { cases instruction.opcode }
+      }
+      :beq | :bne | :blt | :bge | :bltu | :bgeu | :jump => {
+        prove kept by { cases instruction.opcode }
+      }
+      :div | :divu | :rem | :remu => {
+        prove kept by { cases instruction.opcode }
+      }
+      :padded_length | :alignment_for => {
         prove kept by { cases instruction.opcode }
       }
       else => {
