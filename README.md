@@ -87,17 +87,37 @@ bench/main.stet measures about 150 to 400 million instructions a second on one c
 
 ## What's proved
 For every pointer:
-- A derived pointer never reaches beyond its parent's range, even after rounding, and never gains a permission. Rounding covers what was asked for, and adds at most 1/31 to its length.
+- A derived pointer never reaches beyond its parent's range, even after rounding, and never gains a permission. `narrowed` covers what was asked for, and adds at most 1/31 to its length. `restricted` drops just the permissions that it's asked to.
 - A request for exact bounds gets exactly those if the parent is unsealed and contains them, and they can be represented. Otherwise it's refused.
-- The access check passes just when the pointer is unsealed, has the permission, and covers every byte.
+- Sealing takes a key to that seal. A sealed pointer can't be used, moved, narrowed, restricted or sealed again.
 - A pointer that's stored reads back the same. Writing ordinary data clears the tag of every slot that it touches, and of no other, and an untagged slot never loads as a pointer.
 
-For every program:
-- It never gains a permission at an address, unless a pointer in the processor or its memory already had that one there. Only `invoke` can make a sealed pointer's permissions usable.
-- An instruction changes a byte only if some register holds an unsealed pointer that may store there.
-- An instruction that faults changes nothing.
-- A run ends, and doesn't allocate. No index, shift or conversion in it can panic.
+For every instruction:
+- It runs only if the code's pointer is unsealed, may execute, and covers it.
+- A load or a store succeeds just when the register that it names holds an unsealed pointer with that permission for every byte, the machine has those bytes, and a slot is aligned.
+- It reads only itself and the bytes that it may load. No other byte or tag makes a difference to the registers, to what runs next or to a fault.
+- Only a store changes memory. It writes its register to the bytes that it asked for, and changes no others.
+- Each pointer that it makes is a copy of the register or slot that it names, or lies within the pointer that it names or the running code's. `offset`, `narrow`, `narrow_exact`, `restrict` and `seal` give just what the host's calls do, so the rules above hold of them.
+- Only `invoke` opens a seal. It opens just the two pointers that it names, and only if they have the same seal and the object isn't executable.
+- If it faults, it changes nothing.
+
+For every run:
+- It's those instructions one after another, and nothing else. A fault names the first one that failed, and gives its cause.
+- It never gains a permission at an address, unless a pointer in the processor or its memory already had that one there, sealed or not.
+- It ends within `max_steps`, doesn't allocate, and can't panic. Nor can the assembler, or showing a fault.
+
+For the host:
+- An allocation can only load and store, and execute if that was asked for. A program's pointer can only execute, and a key can only seal. No two allocations or programs overlap, and no two keys share a seal.
+- Its loads and stores succeed just when a program's would, and a store changes only the bytes that it asked for.
+- `start` leaves nothing in the registers but the arguments.
+
+The proofs are about one call at a time, so they don't say that a module of yours keeps its secrets. They don't cover timing, or the host's running out of memory. The processor's claims are on `step` and `run` in src/processor.stet, and their terms are in src/processor_rules.stet.
 
 ## What's only tested or checked
-- What each instruction computes, that it checks the pointer that it names, and which fault it reports are tested, by examples and by running random programs beside the plain model in tests/. The assembler is tested too.
-- Two facts are checked as the processor runs, and would panic if they were false: a tagged slot holds a well-formed pointer, and a key covers only seals' numbers.
+- These are tested, by examples and by running random programs beside the plain model in tests/, with pointers of every size:
+  - which opcode is which, and the numbers that arithmetic, loads and inspections give
+  - where a branch, a call or a return goes, and that a bad target faults at the jump
+  - that a valid instruction succeeds, unless it's a load, a store or one of the five that derive a pointer
+  - which cause a refused instruction has.
+- Examples test the assembler's output, that `load_program` copies the program, and that an allocation which fits succeeds. A script in test/ uses both ends of the largest machine, and another checks that the compiler stops a host from building or changing a pointer.
+- An argument's range is checked as you call, unless the compiler proves it. So passing `start` more than 31 arguments panics.
