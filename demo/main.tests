@@ -25,3 +25,20 @@ test "a fault in the allocator is reported too" {
 
   expect stdout.out.contains("code outside the client trapped: out of bounds: 5,000 bytes")
 }
+
+test "a large object can follow a small one, and can have any size" {
+  (size, length) = each((1024, 1024), (129, 130), (1001, 1008))
+  var stdout = FakeStdout.new(), runtime = Runtime.new()
+  with Console = edit stdout {
+    runtime.try_client("Two objects", [
+      "set r3, 8",
+      "invoke r30, r1, r2",
+      "set r3, {size}",
+      "invoke r30, r1, r2",
+      "get_length r4, r3",
+      "halt r4",
+    ])
+  }
+
+  expect stdout.out.utf8_lossy() == "Two objects\n  halted with {length}\n"
+}
