@@ -20,11 +20,13 @@ const allocator = """
 // bytes.
 const prologue: [Str] = ["set r3, 16", "invoke r30, r1, r2"]
 
+const heap_size = 4096
+
 type Runtime { machine: Machine, sealed_code: Pointer, sealed_state: Pointer }
 
 fn Runtime.new() -> Runtime {
   var machine = Machine.new(1 << 16)
-  heap = machine.allocate(4096)
+  heap = machine.allocate(heap_size)
   state = machine.allocate(8)
   machine.store_slot(state, 0, :pointer(heap))
   code = machine.load_program(assemble(allocator))

@@ -1,4 +1,5 @@
 import system { FakeLog, FakeStdout }
+import tether { Outcome }
 
 test "the honest client gets its answer, and each of the others is stopped" {
   var stdout = FakeStdout.new()
@@ -41,4 +42,31 @@ test "a large object can follow a small one, and can have any size" {
   }
 
   expect stdout.out.utf8_lossy() == "Two objects\n  halted with {length}\n"
+}
+
+fn Runtime.request(edit self, size: Size) -> Outcome {
+  client = @machine.load_program(assemble("invoke r30, r1, r2\nhalt r3"))
+  @machine.start(client, [:pointer(@sealed_code), :pointer(@sealed_state), :number(size)])
+  @machine.run(max_steps: 1000)
+}
+
+type Request = Int where 0 <= it <= heap_size
+
+test "each request gets an object of its own, until the heap is full" (sizes: [Request]) {
+  var runtime = Runtime.new()
+  :halted(:pointer(empty)) = runtime.request(0) else panic("a new heap had no room")
+  heap_top = empty.address + heap_size
+  var used_up_to = empty.address
+
+  for size in sizes {
+    if runtime.request(size) is :halted(:pointer(object)) {
+      expect object.address == object.bounds.base and object.address % 8 == 0
+      expect used_up_to <= object.bounds.base and object.bounds.top <= heap_top
+      expect size <= object.bounds.length() <= size + size / 64
+      used_up_to = object.bounds.top
+    } else {
+      // Aligning and padding each waste less than a granule, or a slot if that's larger.
+      expect used_up_to + size + 2 * max(size / 63, 8) > heap_top
+    }
+  }
 }
