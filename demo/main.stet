@@ -2,13 +2,19 @@
 // dishonest ones try out.
 import tether { Instruction, Machine, Pointer, assemble }
 
-// Takes a size in r3, and returns a pointer to exactly that many bytes there. Its sealed state is
-// one slot, which points to the free part of the heap.
+// Takes a size in r3, and returns a pointer to that many bytes there. A large object is aligned and
+// padded, so that its bounds are exact. Its sealed state is one slot, which points to the free part
+// of the heap.
 const allocator = """
   load_slot r29, r31, 0
-  add r28, r3, 7
-  bit_and r28, r28, -8
-  narrow_exact r3, r29, r3
+  alignment_for r28, r3
+  sub r28, r28, 1
+  bit_or r28, r28, 7  ; Even a small object starts on a slot.
+  sub r27, r0, r29
+  bit_and r28, r28, r27  ; This is the distance to the next aligned address.
+  offset r29, r29, r28
+  padded_length r28, r3
+  narrow_exact r3, r29, r28
   offset r29, r29, r28
   store_slot r29, r31, 0
   set r29, 0  ; The caller mustn't find the heap or the state in a register.

@@ -24,7 +24,8 @@ test "a fault in the allocator is reported too" {
     runtime.try_client("Too much", ["set r3, 5000", "invoke r30, r1, r2"])
   }
 
-  expect stdout.out.contains("code outside the client trapped: out of bounds: 5,000 bytes")
+  // The request is padded to 79 granules of 64 bytes.
+  expect stdout.out.contains("code outside the client trapped: out of bounds: 5,056 bytes")
 }
 
 test "a large object can follow a small one, and can have any size" {
