@@ -88,13 +88,22 @@ inline fn Processor.step(edit self, edit memory: Memory) -> Next fails Cause {
     was.explains_memory(instruction, old memory, memory)
   }
 
-  // Each new pointer comes from the one that the instruction names.
+  // A register that it writes keeps no pointer from before: any that it holds comes from the one
+  // that the instruction names. The other registers stay as they were.
   claim if succeeds and current is some(instruction) {
     every register in 0..register_count {
-      if @registers.get(u8(register)) is :pointer(held) {
-        was.registers.get(u8(register)) == :pointer(held)
-          or was.explains_pointer(instruction, old memory, u8(register), held)
+      if not writes_to(instruction, u8(register)) {
+        @registers.get(u8(register)) == was.registers.get(u8(register))
+      } else if @registers.get(u8(register)) is :pointer(held) {
+        was.explains_pointer(instruction, old memory, u8(register), held)
       }
+    }
+  }
+
+  // A copy is exact, tag and all.
+  claim if succeeds and current is some(instruction) and instruction.x != 0 {
+    if was.copied_by(instruction, old memory) is some(original) {
+      @registers.get(instruction.x) == original
     }
   }
 

@@ -70,6 +70,26 @@ spec fn Processor.explains_memory(
   }
 }
 
+// Whether the instruction puts a result in this register.
+spec fn writes_to(instruction: Instruction, register: Register) -> Bool {
+  register != 0 and match instruction.opcode {
+    :halt | :jump | :jump_to | :beq | :bne | :blt | :bge | :bltu | :bgeu => false
+    :store8 | :store16 | :store32 | :store64 | :store_slot => false
+    :invoke => register == instruction.x or register == 31
+    else => register == instruction.x
+  }
+}
+
+// What one of these instructions copies to x.
+spec fn Processor.copied_by(self, instruction: Instruction, memory: Memory) -> Value? {
+  match instruction.opcode {
+    :set => Value.number(@operand(instruction))
+    :move => @registers.get(instruction.y)
+    :load_slot => memory.load_slot((try @permitted_load(memory)).start)
+    else => none
+  }
+}
+
 // Whether the instruction may put this pointer in this register.
 spec fn Processor.explains_pointer(
   self,

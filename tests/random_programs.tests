@@ -96,7 +96,7 @@ fn Pair.compare_memory(self) {
   }
 }
 
-// With few registers, and numbers that are near the edges of things, instructions often interact.
+// Instructions often interact, since most use the same few registers, and numbers near an edge.
 fn any_instruction(edit rng: random.Rng) -> Instruction {
   opcode = Opcode.all[rng.below(Opcode.all.size)]
   immediate = match rng.below(9) {
@@ -118,7 +118,11 @@ fn any_instruction(edit rng: random.Rng) -> Instruction {
 }
 
 fn any_register(edit rng: random.Rng) -> Register {
-  if rng.below(9) == 0 { 31 } else { u8(rng.below(8)) }
+  match rng.below(10) {
+    0 => 31
+    1 => u8(rng.below(32))
+    else => u8(rng.below(8))
+  }
 }
 
 // An instruction that faults is replaced, and the run goes on from the state that it left. Returns
