@@ -58,6 +58,14 @@ pub fn run(program: [u8], data_size: Size, max_steps: Size) -> Outcome fails Out
   claim never panics
   claim terminates
 
+  // The program gets no more steps than were asked for, and no pointer but the one to its data.
+  claim Machine.run.calls.size <= 1
+  claim before Machine.run(_, limit) { limit == max_steps }
+  claim before Machine.start(_, _, arguments) {
+    last Machine.allocate(size: data_size, is_executable: false) returned given
+      and arguments == [:pointer(given)]
+  }
+
   var fresh = Machine.with_room_for([program.size, data_size])
   entry = fresh.load_program(program)
   area = fresh.allocate(data_size)

@@ -12,6 +12,17 @@ test "allocations are large enough, and never overlap" (sizes: [u16]) {
   expect machine.allocate(1) fails OutOfMemory { size: 1 }
 }
 
+test "a new allocation is all zeros, whatever was written before it" {
+  size = each(1, 8, 1001, 1 << 20)
+  var machine = Machine.with_room_for([size, size])
+  for _ in 0..2 {
+    area = machine.allocate(size)
+    length = area.bounds.length()
+    expect machine.load_bytes(area, 0, length).all(byte => byte == 0)
+    machine.store_bytes(area, 0, List.filled(length, u8(0xff)))
+  }
+}
+
 test "an allocation that's too large is refused, and uses up nothing" {
   var machine = Machine.new(64)
   expect machine.allocate(each(57, bounds.max_address, 1 << 50)) fails OutOfMemory { .. }
