@@ -29,13 +29,15 @@ fault at 0x20: out of bounds: 8 bytes at 0x39, outside 0x30..0x40
 demo/main.stet is a protected allocator with clients that attack it. To try it, run `stet build demo/main.stet -o tmp/demo && tmp/demo`.
 
 ## Machines
-Use a `Machine` to run several modules together, to pause a program, or to look at its state. The host is trusted: it hands out the first pointers, and should use each only on the machine that made it.
+Use a `Machine` to run several modules together, to pause a program, or to look at its state. The host is trusted, and hands out the first pointers.
+
+**Use each pointer only on the machine that made it.** Nothing checks this, and on another machine it reaches whatever has the same address or seal. A program's result may be a pointer too, so pass on only its `as_number()`.
 
 | Call | What it does |
 |-|-|
 | `Machine.new(size)`, `Machine.with_room_for(sizes)` | Makes a machine with up to 4,064 MiB of memory. |
-| `load_program(bytes)` | Returns a pointer that can only run the program. |
-| `allocate(size)` | Returns a pointer to zeroed memory of its own, padded to a length that has exact bounds. Pass `is_executable: true` for generated code. |
+| `load_program(bytes)` | Returns a pointer that can only run the program. One of over 128 instructions may be padded with zeros, which trap if they're run. |
+| `allocate(size)` | Returns a pointer to zeroed memory of its own, padded to a length that has exact bounds. Using the padding doesn't trap. Pass `is_executable: true` for generated code. |
 | `new_key(count)` | Returns a key to `count` unused seals, or by default to one. There are 255 in all. |
 | `start(entry, arguments)` | Puts the arguments in r1 and up, and clears the other registers. |
 | `run(max_steps)` | Returns `:halted(value)`, `:faulted(fault)` or `:out_of_steps`. After the last, call it again to go on. |
@@ -89,7 +91,7 @@ bench/main.stet measures about 150 to 400 million instructions a second on one c
 For every pointer:
 - A derived pointer never reaches beyond its parent's range, even after rounding, and never gains a permission. `narrowed` covers what was asked for, and adds at most 1/31 to its length. `restricted` drops just the permissions that it's asked to.
 - A request for exact bounds gets exactly those if the parent is unsealed and contains them, and they can be represented. Otherwise it's refused.
-- Sealing takes a key to that seal. A sealed pointer can't be used, moved, narrowed, restricted or sealed again.
+- Sealing takes a key to that seal. A sealed pointer can't be used, offset, narrowed, restricted or sealed again.
 - A pointer that's stored reads back the same. Writing ordinary data clears the tag of every slot that it touches, and of no other, and an untagged slot never loads as a pointer.
 
 For every instruction:
@@ -97,27 +99,30 @@ For every instruction:
 - A load or a store succeeds just when the register that it names holds an unsealed pointer with that permission for every byte, the machine has those bytes, and a slot is aligned.
 - It reads only itself and the bytes that it may load. No other byte or tag makes a difference to the registers, to what runs next or to a fault.
 - Only a store changes memory. It writes its register to the bytes that it asked for, and changes no others.
+- It changes no register but the one for its result, and r31 if it's `invoke`. `set`, `move` and `load_slot` put exactly the value that they name there, with its tag, so `set` always erases a pointer.
 - Each pointer that it makes is a copy of the register or slot that it names, or lies within the pointer that it names or the running code's. `offset`, `narrow`, `narrow_exact`, `restrict` and `seal` give just what the host's calls do, so the rules above hold of them.
 - Only `invoke` opens a seal. It opens just the two pointers that it names, and only if they have the same seal and the object isn't executable.
 - If it faults, it changes nothing.
 
-For every run:
-- It's those instructions one after another, and nothing else. A fault names the first one that failed, and gives its cause.
+For every call of `Machine.run`:
+- It's those instructions one after another, and nothing else. A fault names the first one that failed.
 - It never gains a permission at an address, unless a pointer in the processor or its memory already had that one there, sealed or not.
-- It ends within `max_steps`, doesn't allocate, and can't panic. Nor can the assembler, or showing a fault.
+- It ends within `max_steps`, doesn't allocate, and can't panic.
 
 For the host:
 - An allocation can only load and store, and execute if that was asked for. A program's pointer can only execute, and a key can only seal. No two allocations or programs overlap, and no two keys share a seal.
 - Its loads and stores succeed just when a program's would, and a store changes only the bytes that it asked for.
 - `start` leaves nothing in the registers but the arguments.
+- `tether.run` passes the program only the pointer to its data, and keeps to `max_steps`.
+- Assembling any text, or showing any fault, can't panic.
 
 The proofs are about one call at a time, so they don't say that a module of yours keeps its secrets. They don't cover timing, or the host's running out of memory. The processor's claims are on `step` and `run` in src/processor.stet, and their terms are in src/processor_rules.stet.
 
 ## What's only tested or checked
 - These are tested, by examples and by running random programs beside the plain model in tests/, with pointers of every size:
-  - which opcode is which, and the numbers that arithmetic, loads and inspections give
+  - which opcode is which, and the numbers that arithmetic, inspections and `load8` to `load64` give
   - where a branch, a call or a return goes, and that a bad target faults at the jump
   - that a valid instruction succeeds, unless it's a load, a store or one of the five that derive a pointer
   - which cause a refused instruction has.
-- Examples test the assembler's output, that `load_program` copies the program, and that an allocation which fits succeeds. A script in test/ uses both ends of the largest machine, and another checks that the compiler stops a host from building or changing a pointer.
+- Examples test the assembler's output, that `load_program` copies the program, and that an allocation which fits succeeds and is all zeros. A script in test/ uses both ends of the largest machine, and another checks that the compiler stops a host from building or changing a pointer.
 - An argument's range is checked as you call, unless the compiler proves it. So passing `start` more than 31 arguments panics.
