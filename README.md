@@ -51,7 +51,7 @@ The host derives pointers with `offset_by`, `narrowed`, `narrowed_exactly`, `res
 |-|-|-|-|-|-|
 | Field | seal, or 0 | permissions | length | part of the base | address |
 
-The permissions are load (1), store (2), execute (4) and seal (8).
+The permissions are load (1), store (2), execute (4) and seal (8). They cover only the pointer's own bytes, so a read-only pointer can load a writable one that's stored there.
 
 **Bounds** lie on multiples of a *granule*, the smallest power of two that makes the object fewer than 128 granules long. So an object of under 128 bytes can start and end anywhere, one of 1,000 bytes has a granule of 8, and one of 1 MiB has a granule of 16 KiB. The address may leave the bounds, within a window of 512 granules that starts 128 below the base. Moving it out of that window, or out of the address space, traps.
 
