@@ -65,7 +65,7 @@ fn place(size: Size, start: Address, limit: Size) -> Bounds fails OutOfMemory {
 }
 
 // Returns a pointer that can load and store at least `size` zeroed bytes, which no earlier
-// allocation reaches. They're never freed. A program can run what it writes to executable ones.
+// allocation reaches. They're never reused. A program can run what it writes to executable ones.
 pub fn Machine.allocate(edit self, size: Size, is_executable: Bool = false) -> Pointer
     fails OutOfMemory {
   claim if succeeds {
@@ -148,6 +148,14 @@ pub fn Machine.run(edit self, max_steps: Size) -> Outcome {
   (outcome, steps) = @cpu.run(edit @ram, max_steps)
   @last_steps = steps
   outcome
+}
+
+// Revokes every pointer in the machine whose bounds lie wholly inside this one's. It needs no
+// permission. Copies that the host keeps outside the machine still work.
+pub fn Machine.revoke(edit self, target: Pointer) fails Cause {
+  if target.is_sealed() { fail :sealed }
+  if target.allows(:seal) { fail :revoking_a_key }
+  @cpu.revoke(edit @ram, target.bounds)
 }
 
 pub fn Machine.register(self, number: Register) -> Value { @cpu.registers.get(number) }

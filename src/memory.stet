@@ -1,6 +1,6 @@
 // Memory, with one hidden tag bit for each 8-byte slot. Only storing a pointer sets a tag, and
 // every other write clears the tags of the slots that it touches.
-import ./bounds { Address, Length }
+import ./bounds { Address, Bounds, Length }
 import ./fault { Cause }
 import ./pointer { Permission, Pointer, Right }
 import ./value { Value }
@@ -156,6 +156,19 @@ internal inline fn Memory.store_slot(edit self, at: Address, stored: Value) {
   prove every slot in 0..@bytes.size / 8 {
     if slot != at / 8 {
       @bits_in(slot) == (old self).bits_in(slot) and @is_tagged(slot) == (old self).is_tagged(slot)
+    }
+  }
+}
+
+// Clears the tag of each stored pointer that the range revokes.
+internal fn Memory.revoke(edit self, range: Bounds) {
+  // One test skips the eight slots that share a byte of tags, if none holds a pointer.
+  for group in 0..@tags.size {
+    if @tags[group] == 0 { continue }
+    for slot in 8 * group..min(8 * group + 8, @bytes.size / slot_size) {
+      if @load_slot(slot * slot_size) is :pointer(held) and held.is_revoked_by(range) {
+        @clear_tag(slot)
+      }
     }
   }
 }

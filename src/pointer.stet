@@ -217,6 +217,11 @@ internal inline fn open_pair(code: Pointer, object: Pointer) -> (Pointer, Pointe
   (Pointer { ..code, seal: 0 }, Pointer { ..object, seal: 0 })
 }
 
+// Whether revoking the range takes this pointer back. A key's bounds aren't memory.
+internal fn Pointer.is_revoked_by(self, range: Bounds) -> Bool {
+  range.contains(@bounds) and @bounds.length() > 0 and not @allows(:seal)
+}
+
 // In memory, a pointer is 64 bits: the address in bits 0 to 31, the bounds in 32 to 51, the
 // permissions in 52 to 55 and the seal in 56 to 63.
 pub inline fn Pointer.bits(self) -> u64 {

@@ -20,15 +20,20 @@ internal type Processor {
   internal readonly registers: Registers = Registers.zeroed(),
   // The pointer that the running code was entered through. Its bounds limit fetches and branches.
   code: Pointer,
+  // Revoking that pointer also empties its bounds, so only a fetch that fails has to look at this.
+  is_code_revoked: Bool = false,
   internal readonly pc: Address,
 }
   // Its permission was checked on entry, so a fetch only has to check its bounds.
   claim @code.seal == 0 and @code.allows(:execute)
+  claim if @is_code_revoked { @code.bounds.length() == 0 }
+
+fn no_code() -> Pointer {
+  Pointer.root(Bounds { base: 0, top: 0 }, Permission.execute.mask)
+}
 
 // A processor that has no code, and so faults at once.
-internal fn Processor.idle() -> Processor {
-  Processor { code: Pointer.root(Bounds { base: 0, top: 0 }, Permission.execute.mask), pc: 0 }
-}
+internal fn Processor.idle() -> Processor { Processor { code: no_code(), pc: 0 } }
 
 // A processor that's about to run the instruction at `entry`, with the arguments in r1 and up.
 internal fn Processor.new(memory: Memory, entry: Pointer, arguments: [Value]) -> Processor
@@ -222,8 +227,22 @@ inline fn Processor.step(edit self, edit memory: Memory) -> Next fails Cause {
   :go_to(@pc + instruction_size)
 }
 
+// Takes back the pointers to bytes in the range, from every place that can hold one.
+internal fn Processor.revoke(edit self, edit memory: Memory, range: Bounds) {
+  @registers.revoke(range)
+  memory.revoke(range)
+  if @code.is_revoked_by(range) {
+    @code = no_code()
+    @is_code_revoked = true
+  }
+}
+
 inline fn Processor.fetch(self, memory: Memory) -> Instruction fails Cause {
-  word = memory.bytes.le64(@in_code(@pc)) else fail :no_such_memory(@pc)
+  at = @in_code(@pc) catch cause {
+    fail if @is_code_revoked { Cause.not_a_pointer } else { cause }
+  }
+
+  word = memory.bytes.le64(at) else fail :no_such_memory(@pc)
   Instruction.decode(word) else fail :illegal_instruction(word)
 }
 

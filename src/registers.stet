@@ -1,5 +1,6 @@
 // The register file. Each register's number is kept apart from its tag and bounds, so that
 // arithmetic can read it without testing the tag.
+import ./bounds { Bounds }
 import ./fault { Cause }
 import ./instruction { Register, register_count }
 import ./pointer { Pointer, Right }
@@ -36,6 +37,15 @@ internal inline fn Registers.set(edit self, register: Register, content: Value) 
   if register == 0 { return }
   @numbers[register] = content.as_number()
   @pointers[register] = if content is :pointer(genuine) { genuine } else { none }
+}
+
+// Each pointer that's revoked leaves its address, as a number.
+internal fn Registers.revoke(edit self, range: Bounds) {
+  for register in 0..register_count {
+    if @pointers[register] is some(held) and held.is_revoked_by(range) {
+      @pointers[register] = none
+    }
+  }
 }
 
 internal spec fn Registers.may_store_at(self, address: Int) -> Bool {
