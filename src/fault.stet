@@ -15,6 +15,7 @@ pub type Cause =
   | not_sealed
   | different_seals
   | executable_object
+  | revoking_whole_bounds
   | revoking_a_key  // Only the host can cause this.
   | misaligned(Int)
   | no_such_memory(Int)  // Only a pointer that the host took from a larger machine can cause this.
@@ -34,6 +35,7 @@ pub Cause is Shown {
       :not_sealed => "a protected call needs two sealed pointers"
       :different_seals => "the code and the object have different seals"
       :executable_object => "a protected call's object can't be executable"
+      :revoking_whole_bounds => "a pointer can't revoke the whole of its own bounds"
       :revoking_a_key => "a key can't be revoked, since its bounds aren't memory"
       :misaligned(address) => "{hex(address)} isn't a multiple of 8"
       :no_such_memory(address) => "the access at {hex(address)} goes past the end of memory"

@@ -58,6 +58,7 @@ pub table Opcode  | code: u8 | operands: [Operand] {
   narrow_exact    | 0x42     | [:x, :y, :n]
   restrict        | 0x43     | [:x, :y, :n]
   seal            | 0x44     | [:x, :y, :z]
+  revoke          | 0x45     | [:y, :n]
 
   get_tag         | 0x50     | [:x, :y]
   get_base        | 0x51     | [:x, :y]

@@ -135,7 +135,8 @@ pub fn Machine.start(edit self, entry: Pointer, arguments: [Value]) fails Cause 
   @last_steps = 0
 }
 
-// Runs at most `max_steps` instructions. After a halt or a fault, `pc` is still at that
+// Runs for at most `max_steps` steps. Each instruction is one, but a `revoke` adds one for each
+// whole 64 bytes of memory, or as many as are left. After a halt or a fault, `pc` is still at that
 // instruction.
 pub fn Machine.run(edit self, max_steps: Size) -> Outcome {
   claim never panics
@@ -163,7 +164,7 @@ pub fn Machine.register(self, number: Register) -> Value { @cpu.registers.get(nu
 // The address of the next instruction.
 pub fn Machine.pc(self) -> Address { @cpu.pc }
 
-// How many instructions the last call of `run` finished. A halt counts, and one that faults
+// How many steps the last call of `run` used. A halt counts, and an instruction that faults
 // doesn't.
 pub fn Machine.steps(self) -> Int { @last_steps }
 

@@ -217,6 +217,15 @@ internal inline fn open_pair(code: Pointer, object: Pointer) -> (Pointer, Pointe
   (Pointer { ..code, seal: 0 }, Pointer { ..object, seal: 0 })
 }
 
+// Returns the `length` bytes from the address, if this pointer may revoke them. They can't be all
+// of its bounds, or a client could free an object behind its allocator's back.
+internal fn Pointer.range_to_revoke(self, length: Int) -> Bounds fails Cause {
+  _ = @authorize(:store, 0, length)
+  range = @narrowed_exactly(length).bounds
+  if range == @bounds { fail :revoking_whole_bounds }
+  range
+}
+
 // Whether revoking the range takes this pointer back. A key's bounds aren't memory.
 internal fn Pointer.is_revoked_by(self, range: Bounds) -> Bool {
   range.contains(@bounds) and @bounds.length() > 0 and not @allows(:seal)

@@ -13,6 +13,9 @@ import ./value { Value }
 // Where a protected call puts the object that it opened.
 const object_register = 31
 
+// A `revoke` searches all of memory, so it uses an extra step for each this many bytes.
+const bytes_swept_per_step = 64
+
 // How a run ended. A program that's out of steps carries on when it's run again.
 pub type Outcome = halted(Value) | faulted(Fault) | out_of_steps
 
@@ -46,7 +49,7 @@ internal fn Processor.new(memory: Memory, entry: Pointer, arguments: [Value]) ->
   started
 }
 
-// Returns how the run ended, and how many instructions it finished.
+// Returns how the run ended, and how many steps it used.
 internal fn Processor.run(edit self, edit memory: Memory, max_steps: Size) -> (Outcome, Size) {
   claim terminates
   claim never allocates
@@ -54,7 +57,8 @@ internal fn Processor.run(edit self, edit memory: Memory, max_steps: Size) -> (O
   claim @ended_run(memory, old self, old memory, result.0, result.1)
   claim @stayed_confined(memory, old self, old memory)
 
-  for done in 0..max_steps {
+  var done: Size = 0
+  while done < max_steps {
     // What each step keeps, the whole run keeps.
     invariant @stayed_confined(memory, old self, old memory)
     invariant identical((old self).after(old memory, done), (self, memory))
@@ -62,7 +66,11 @@ internal fn Processor.run(edit self, edit memory: Memory, max_steps: Size) -> (O
     next = @step(edit memory) catch cause { return (:faulted(Fault { pc: @pc, cause }), done) }
 
     match next {
-      :go_to(pc) => @pc = pc
+      :go_to(pc) => (@pc, done) = (pc, done + 1)
+      :revoked(pc) => {
+        @pc = pc
+        done = min(done + 1 + memory.bytes.size / bytes_swept_per_step, max_steps)
+      }
       :halt(register) => return (:halted(@registers.get(register)), done + 1)
     }
   }
@@ -70,7 +78,8 @@ internal fn Processor.run(edit self, edit memory: Memory, max_steps: Size) -> (O
   (:out_of_steps, max_steps)
 }
 
-type Next = go_to(Address) | halt(Register)
+// A `revoke` goes on to an address too, but takes more steps.
+type Next = go_to(Address) | revoked(Address) | halt(Register)
 
 inline fn Processor.step(edit self, edit memory: Memory) -> Next fails Cause {
   spec was = old self
@@ -214,6 +223,10 @@ inline fn Processor.step(edit self, edit memory: Memory) -> Next fails Cause {
     :narrow_exact => @set(x, :pointer(@pointer(y).narrowed_exactly(n)))
     :restrict => @set(x, :pointer(@pointer(y).restricted(u8(n & all_permissions))))
     :seal => @set(x, :pointer(@pointer(y).sealed_with(@pointer(z))))
+    :revoke => {
+      @revoke(edit memory, @pointer(y).range_to_revoke(n))
+      return :revoked(@pc + instruction_size)
+    }
 
     :get_tag => @set(x, :number(Int(@registers.get(y) is :pointer(_))))
     :get_base => @set(x, :number(@pointer(y).bounds.base))

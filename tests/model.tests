@@ -12,6 +12,8 @@ pub data Model {
   bytes: List<u8>,
   stored: Map<Int, Capability>,  // The pointers in memory, by their addresses.
   pc: Capability,
+  is_pc_revoked: Bool = false,
+  steps: Int = 0,  // With no limit on what a `revoke` uses.
 }
 
 fn Capability.granule(self) -> Int {
@@ -132,10 +134,26 @@ pub fn Model.word_at(self, at: Int) -> Word {
 // Returns the result if the instruction halts. It works on a copy, so a fault changes nothing.
 pub fn Model.step(edit self) -> Word? fails Cause {
   var next = copy self
-  if next.execute() is some(word) { return word }
+  halted = next.execute()
+  @steps += 1
+  if halted is some(word) { return word }
   next.registers[0] = :plain(0)
+  next.steps += 1
   self = next
   none
+}
+
+fn Capability.survives(self, base: Int, top: Int) -> Bool {
+  @base < base or @top > top or @base == @top or @may(:seal)
+}
+
+pub fn Model.revoke(edit self, base: Int, top: Int) {
+  for edit word in @registers {
+    if word is :genuine(held) and not held.survives(base, top) { word = :plain(held.address) }
+  }
+
+  @stored.retain((_, held) => held.survives(base, top))
+  if not @pc.survives(base, top) { @is_pc_revoked = true }
 }
 
 fn Model.locate(self, register: Int, permission: Permission, offset: Int, size: Int) -> Int
@@ -151,6 +169,7 @@ fn Model.jump(edit self, target: Capability) fails Cause {
 }
 
 fn Model.execute(edit self) -> Word? fails Cause {
+  if @is_pc_revoked { fail :not_a_pointer }
   here = @pc
   at = here.reach(0, 8)
   (code, x, y, z) = (@bytes[at], @bytes[at + 1], @bytes[at + 2], @bytes[at + 3])
@@ -203,6 +222,14 @@ fn Model.execute(edit self) -> Word? fails Cause {
     0x44 => {
       (parent, key) = (@capability(y), @capability(z))
       @registers[x] = :genuine(Capability { ..parent.unsealed(), seal: key.access(:seal, 0, 1) })
+    }
+    0x45 => {
+      authority = @capability(y)
+      _ = authority.access(:store, 0, n)
+      range = authority.narrowed(n, is_exact: true)
+      if n == authority.top - authority.base { fail :revoking_whole_bounds }
+      @revoke(range.base, range.top)
+      @steps += @bytes.size / 64
     }
     0x50 => @registers[x] = :plain(if @registers[y] is :plain(_) { 0 } else { 1 })
     0x51 => @registers[x] = :plain(@capability(y).base)

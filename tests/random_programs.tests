@@ -54,12 +54,13 @@ fn Pair.restart(edit self) {
   arguments = pointers.map(pointer => Value.pointer(pointer))
   @machine.start(@code, arguments)
   @model.pc = capability_of(@code)
+  @model.is_pc_revoked = false
   @model.registers = List.filled_by(32, i => word_of(arguments.get(i - 1) else :number(0)))
 }
 
 // Writes the instruction that will run next.
 fn Pair.patch(edit self, word: u64) {
-  if @model.pc.address + 8 > @model.pc.top { @restart() }
+  if @model.is_pc_revoked or @model.pc.address + 8 > @model.pc.top { @restart() }
   @machine.store_bytes(@code, @machine.pc() - @code.address, word.le_bytes())
   @model.write(@model.pc.address, 8, Int.wrap(word))
 }
@@ -67,7 +68,8 @@ fn Pair.patch(edit self, word: u64) {
 type Ending = halted(Word) | faulted(Fault) | out_of_steps
 
 fn run_model(edit plain: Model, steps: Size) -> Ending {
-  for _ in 0..steps {
+  plain.steps = 0
+  while plain.steps < steps {
     halted = plain.step() catch cause { return :faulted(Fault { pc: plain.pc.address, cause }) }
     if halted is some(word) { return :halted(word) }
   }
@@ -83,6 +85,7 @@ fn Pair.run(edit self, steps: Size) -> Ending {
   }
 
   expect ending == run_model(edit @model, steps)
+  expect @machine.steps() == min(@model.steps, steps)
   expect @machine.pc() == @model.pc.address
   expect List.filled_by(32, i => word_of(@machine.register(u8(i)))) == @model.registers
   ending
@@ -167,6 +170,38 @@ test "a pointer of any size agrees with the model, and survives a trip through m
     for word in tether.assemble(lines).load_le64s(word => word) {
       pair.patch(word)
       _ = pair.run(1)
+    }
+  }
+
+  pair.compare_memory()
+}
+
+// Random programs seldom revoke a pointer that's stored, or one that ends just at the range's edge.
+test "revoking among many small pointers agrees with the model" (seed: u64) {
+  var pair = Pair.new(), rng = random.new(seed)
+  pair.restart()
+  for _ in 0..40 {
+    // These are the code, which is at 8..520, and the start of the area. r3 is the key.
+    (register, slot) = (8 + rng.below(8), 8 * rng.below(150))
+    start = [8, 16, 512, 520, 528, 529, 536][rng.below(7)]
+    length = [0, 1, 7, 8, 9, 16, 504, 512][rng.below(8)]
+    action = match rng.below(6) {
+      0 => "revoke r{register}, {length}"
+      1 => "narrow r{register}, r{register}, {length}\nseal r{register}, r{register}, r3"
+      else => "narrow r{register}, r{register}, {length}"
+    }
+
+    lines = "offset r{register}, r7, {start}\n{action}\nstore_slot r{register}, r1, {slot}"
+    for word in tether.assemble(lines).load_le64s(word => word) {
+      pair.patch(word)
+      _ = pair.run(1)
+      if pair.model.is_pc_revoked { _ = pair.run(1) }
+    }
+
+    if rng.below(8) == 0 {
+      target = whole_address_space().offset_by(start).narrowed(length)
+      pair.machine.revoke(target)
+      pair.model.revoke(target.bounds.base, target.bounds.top)
     }
   }
 
