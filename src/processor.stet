@@ -57,19 +57,28 @@ internal fn Processor.run(edit self, edit memory: Memory, max_steps: Size) -> (O
   claim @ended_run(memory, old self, old memory, result.0, result.1)
   claim @stayed_confined(memory, old self, old memory)
 
-  var done: Size = 0
-  while done < max_steps {
-    // What each step keeps, the whole run keeps.
-    invariant @stayed_confined(memory, old self, old memory)
-    invariant identical((old self).after(old memory, done), (self, memory))
+  var used: Size = 0
+  while used < max_steps {
+    (outcome, steps) = @run_until_revoke(edit memory, max_steps - used)
+    used += steps
+    if outcome is some(ending) { return (ending, used) }
+    used = min(used + memory.bytes.size / bytes_swept_per_step, max_steps)
+  }
 
+  (:out_of_steps, max_steps)
+}
+
+// Returns no outcome if it stopped after a `revoke`, and counts each instruction as one step. With
+// a `revoke` inside this loop, and not at its exit, every other instruction is a tenth slower.
+fn Processor.run_until_revoke(edit self, edit memory: Memory, max_steps: Size) -> (Outcome?, Size) {
+  for done in 0..max_steps {
     next = @step(edit memory) catch cause { return (:faulted(Fault { pc: @pc, cause }), done) }
 
     match next {
-      :go_to(pc) => (@pc, done) = (pc, done + 1)
+      :go_to(pc) => @pc = pc
       :revoked(pc) => {
         @pc = pc
-        done = min(done + 1 + memory.bytes.size / bytes_swept_per_step, max_steps)
+        return (none, done + 1)
       }
       :halt(register) => return (:halted(@registers.get(register)), done + 1)
     }
