@@ -143,7 +143,7 @@ pub fn Machine.run(edit self, max_steps: Size) -> Outcome {
   claim terminates
   claim never allocates
   claim @cpu.stayed_confined(@ram, old @cpu, old @ram)
-  claim @cpu.ended_run(@ram, old @cpu, old @ram, result, @steps())
+  claim @cpu.ended_run(@ram, old @cpu, old @ram, max_steps, result, @steps())
   claim @steps() <= max_steps and (result != :out_of_steps or @steps() == max_steps)
 
   (outcome, steps) = @cpu.run(edit @ram, max_steps)
@@ -154,6 +154,19 @@ pub fn Machine.run(edit self, max_steps: Size) -> Outcome {
 // Revokes every pointer in the machine whose bounds lie wholly inside this one's. It needs no
 // permission. Copies that the host keeps outside the machine still work.
 pub fn Machine.revoke(edit self, target: Pointer) fails Cause {
+  spec start = target.bounds.base
+  spec end = target.bounds.top
+
+  claim succeeds == (target.seal == 0 and not target.allows(:seal))
+  claim if succeeds {
+    @cpu.only_revoked(@ram, old @cpu, old @ram, start, end)
+  } else {
+    identical(self, old self)
+  }
+
+  claim if succeeds { not @cpu.holds_any_in(@ram, start, end) }
+  claim identical(self, Machine { ..old self, cpu: @cpu, ram: @ram })
+
   if target.is_sealed() { fail :sealed }
   if target.allows(:seal) { fail :revoking_a_key }
   @cpu.revoke(edit @ram, target.bounds)

@@ -1,6 +1,6 @@
 // Memory, with one hidden tag bit for each 8-byte slot. Only storing a pointer sets a tag, and
 // every other write clears the tags of the slots that it touches.
-import ./bounds { Address, Bounds, Length }
+import ./bounds { Address, Bounds, Length, max_address }
 import ./fault { Cause }
 import ./pointer { Permission, Pointer, Right }
 import ./value { Value }
@@ -12,7 +12,7 @@ internal type Width = Int where it is 1 | 2 | 4 | 8
 
 // Bit n of tags[i] is the tag of slot 8 * i + n.
 internal type Memory { internal readonly bytes: List<u8>, tags: List<u8> }
-  where tags.size == (bytes.size + 63) / 64
+  where bytes.size <= max_address and tags.size == (bytes.size + 63) / 64
   // A tagged slot holds a pointer's bits. So a write clears a tag first, or sets it last.
   claim every slot in 0..@bytes.size / 8 {
     if @is_tagged(slot) { Pointer.from_bits(@bits_in(slot)) is not none }
@@ -162,10 +162,19 @@ internal inline fn Memory.store_slot(edit self, at: Address, stored: Value) {
 
 // Clears the tag of each stored pointer that the range revokes.
 internal fn Memory.revoke(edit self, range: Bounds) {
+  claim @only_revoked(old self, range.base, range.top)
+  claim every right: Right {
+    if (old self).lacks(right) { @lacks(right) }
+  }
+
   // One test skips the eight slots that share a byte of tags, if none holds a pointer.
   for group in 0..@tags.size {
+    invariant @only_revoked_below(8 * group, old self, range.base, range.top)
+
     if @tags[group] == 0 { continue }
     for slot in 8 * group..min(8 * group + 8, @bytes.size / slot_size) {
+      invariant @only_revoked_below(slot, old self, range.base, range.top)
+
       if @load_slot(slot * slot_size) is :pointer(held) and held.is_revoked_by(range) {
         @clear_tag(slot)
       }
@@ -217,6 +226,26 @@ internal spec fn Memory.only_lost_tags_in(self, before: Memory, start: Int, end:
       @is_tagged(slot) == (before.is_tagged(slot) and not overlaps(slot, start, end))
     }
   }
+}
+
+// No byte has changed, and just the slots whose pointers lay in start..end have lost their tags.
+internal spec fn Memory.only_revoked(self, before: Memory, start: Int, end: Int) -> Bool {
+  @only_revoked_below(@bytes.size / 8, before, start, end)
+}
+
+spec fn Memory.only_revoked_below(self, limit: Int, before: Memory, start: Int, end: Int) -> Bool {
+  @bytes == before.bytes and every slot: Size {
+    if @has_slot(slot) {
+      @is_tagged(slot)
+        == (before.is_tagged(slot) and not (slot < limit and before.slot_lies_in(slot, start, end)))
+    }
+  }
+}
+
+spec fn Memory.slot_lies_in(self, slot: Int, start: Int, end: Int) -> Bool {
+  0 <= slot < @bytes.size / 8
+    and Pointer.from_bits(@bits_in(slot)) is some(held)
+    and held.lies_in(start, end)
 }
 
 spec fn overlaps(slot: Int, start: Int, end: Int) -> Bool {

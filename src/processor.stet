@@ -54,11 +54,16 @@ internal fn Processor.run(edit self, edit memory: Memory, max_steps: Size) -> (O
   claim terminates
   claim never allocates
   claim result.1 <= max_steps and (result.0 != :out_of_steps or result.1 == max_steps)
-  claim @ended_run(memory, old self, old memory, result.0, result.1)
+  claim @ended_run(memory, old self, old memory, max_steps, result.0, result.1)
   claim @stayed_confined(memory, old self, old memory)
 
   var used: Size = 0
   while used < max_steps {
+    decreases max_steps - used
+    invariant used <= max_steps
+    invariant @stayed_confined(memory, old self, old memory)
+    invariant identical((old self).after(old memory, max_steps), @after(memory, max_steps - used))
+
     (outcome, steps) = @run_until_revoke(edit memory, max_steps - used)
     used += steps
     if outcome is some(ending) { return (ending, used) }
@@ -71,7 +76,23 @@ internal fn Processor.run(edit self, edit memory: Memory, max_steps: Size) -> (O
 // Returns no outcome if it stopped after a `revoke`, and counts each instruction as one step. With
 // a `revoke` inside this loop, and not at its exit, every other instruction is a tenth slower.
 fn Processor.run_until_revoke(edit self, edit memory: Memory, max_steps: Size) -> (Outcome?, Size) {
+  claim result.1 <= max_steps
+  claim @stayed_confined(memory, old self, old memory)
+  claim if result.0 is some(outcome) {
+    @ended_run(memory, old self, old memory, max_steps, outcome, result.1)
+  } else {
+    result.1 >= 1
+      and identical(
+        (old self).after(old memory, max_steps),
+        @after(memory, max(max_steps - result.1 - memory.bytes.size / 64, 0)),
+      )
+  }
+
   for done in 0..max_steps {
+    // What each step keeps, the whole run keeps.
+    invariant @stayed_confined(memory, old self, old memory)
+    invariant identical((old self).after(old memory, max_steps), @after(memory, max_steps - done))
+
     next = @step(edit memory) catch cause { return (:faulted(Fault { pc: @pc, cause }), done) }
 
     match next {
@@ -98,8 +119,25 @@ inline fn Processor.step(edit self, edit memory: Memory) -> Next fails Cause {
 
   // Nothing runs without the right to, and a jump to where there's none faults at the jump.
   claim if succeeds { current is not none }
+  claim if was.is_code_revoked { fails Cause.not_a_pointer }
   claim if succeeds and result is :go_to(pc) {
     @code.may(:execute, pc, 8) or (pc == was.pc + 8 and @code == was.code)
+  }
+
+  // A `revoke` succeeds just when the pointer that it names allows it, and that pointer survives.
+  spec is_revoke = current is some(instruction) and instruction.opcode == :revoke
+
+  claim if succeeds { (result is :revoked(_)) == is_revoke }
+  claim if current is some(instruction) and instruction.opcode == :revoke {
+    spec named = was.registers.get(instruction.y)
+    spec length = was.operand(instruction)
+    succeeds == (named is :pointer(authority) and authority.may_revoke(length))
+      and if succeeds {
+        result == :revoked(was.pc + 8)
+          and @only_revoked(memory, was, old memory, named.as_number(), named.as_number() + length)
+          and not @holds_any_in(memory, named.as_number(), named.as_number() + length)
+          and @registers.get(instruction.y) == named
+      }
   }
 
   // A load or a store succeeds just when the pointer that it names allows it.
@@ -107,13 +145,13 @@ inline fn Processor.step(edit self, edit memory: Memory) -> Next fails Cause {
     succeeds == was.may_access(old memory, instruction.y, access)
   }
 
-  claim if succeeds and current is some(instruction) {
+  claim if succeeds and current is some(instruction) and not is_revoke {
     was.explains_memory(instruction, old memory, memory)
   }
 
   // A register that it writes keeps no pointer from before: any that it holds comes from the one
   // that the instruction names. The other registers stay as they were.
-  claim if succeeds and current is some(instruction) {
+  claim if succeeds and current is some(instruction) and not is_revoke {
     every register in 0..register_count {
       if not writes_to(instruction, u8(register)) {
         @registers.get(u8(register)) == was.registers.get(u8(register))
@@ -130,7 +168,9 @@ inline fn Processor.step(edit self, edit memory: Memory) -> Next fails Cause {
     }
   }
 
-  claim if succeeds and current is some(instruction) { was.explains_code(instruction, @code) }
+  claim if succeeds and current is some(instruction) and not is_revoke {
+    was.explains_code(instruction, @code)
+  }
 
   // `invoke` needs a matching pair, and opens just that.
   claim if succeeds and current is some(instruction) and instruction.opcode == :invoke {
@@ -251,6 +291,12 @@ inline fn Processor.step(edit self, edit memory: Memory) -> Next fails Cause {
 
 // Takes back the pointers to bytes in the range, from every place that can hold one.
 internal fn Processor.revoke(edit self, edit memory: Memory, range: Bounds) {
+  claim @only_revoked(memory, old self, old memory, range.base, range.top)
+  claim not @holds_any_in(memory, range.base, range.top)
+  claim every right: Right {
+    if (old self).lacks(old memory, right) { @lacks(memory, right) }
+  }
+
   @registers.revoke(range)
   memory.revoke(range)
   if @code.is_revoked_by(range) {
@@ -278,6 +324,8 @@ inline fn Processor.branch(self, distance: Int) -> Next fails Cause {
 // Continues at a pointer, whose bounds then limit the running code. `link` gets the way back.
 inline fn Processor.enter(edit self, memory: Memory, target: Pointer, link: Register) -> Next
     fails Cause {
+  proved require not @is_code_revoked
+
   pc = memory.locate_slot(target, :execute, 0)
   @set(link, @code_at(instruction_size))
   @code = target

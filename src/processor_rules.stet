@@ -74,7 +74,7 @@ spec fn Processor.explains_memory(
 spec fn writes_to(instruction: Instruction, register: Register) -> Bool {
   register != 0 and match instruction.opcode {
     :halt | :jump | :jump_to | :beq | :bne | :blt | :bge | :bltu | :bgeu => false
-    :store8 | :store16 | :store32 | :store64 | :store_slot => false
+    :store8 | :store16 | :store32 | :store64 | :store_slot | :revoke => false
     :invoke => register == instruction.x or register == 31
     else => register == instruction.x
   }
@@ -165,6 +165,32 @@ internal spec fn Processor.stayed_confined(
     }
 }
 
+// Just the pointers that lay in start..end have been revoked since the earlier state.
+internal spec fn Processor.only_revoked(
+  self,
+  memory: Memory,
+  earlier: Processor,
+  earlier_memory: Memory,
+  start: Int,
+  end: Int,
+) -> Bool {
+  @registers.only_revoked(earlier.registers, start, end)
+    and memory.only_revoked(earlier_memory, start, end)
+    and @pc == earlier.pc
+    and if earlier.code.lies_in(start, end) {
+      @is_code_revoked
+    } else {
+      @code == earlier.code and @is_code_revoked == earlier.is_code_revoked
+    }
+}
+
+// Whether a register, a slot or the running code has a pointer that lies in start..end.
+internal spec fn Processor.holds_any_in(self, memory: Memory, start: Int, end: Int) -> Bool {
+  @code.lies_in(start, end)
+    or (any register in 0..register_count { @registers.get(u8(register)).lies_in(start, end) })
+    or any slot in 0..memory.bytes.size / 8 { memory.load_slot(8 * slot).lies_in(start, end) }
+}
+
 // It's about to run `entry`, and holds the arguments and nothing else.
 internal spec fn Processor.starts_with(self, entry: Pointer, arguments: [Value]) -> Bool {
   @code == entry and @pc == entry.address and every register in 0..register_count {
@@ -186,28 +212,36 @@ fn Processor.stepped(self, memory: Memory) -> Stepped {
   Stepped { ending: :finished(next), cpu, memory: ram }
 }
 
-// The state after `count` instructions, or none if one of them halts or faults.
-spec fn Processor.after(self, memory: Memory, count: Int) -> (Processor, Memory)? {
-  if count <= 0 { return (self, memory) }
-  (cpu, ram) = try @after(memory, count - 1)
-  next = cpu.stepped(ram)
-  :finished(:go_to(pc)) = next.ending else return none
-  (Processor { ..next.cpu, pc }, next.memory)
+// The state that a run with this many steps left stops in, and how many it has left then. It stops
+// before an instruction that halts or faults.
+spec fn Processor.after(self, memory: Memory, left: Int) -> (Processor, Memory, Int) {
+  decreases left
+
+  if left <= 0 { return (self, memory, 0) }
+  next = @stepped(memory)
+  match next.ending {
+    :finished(:go_to(pc)) => Processor { ..next.cpu, pc }.after(next.memory, left - 1)
+    :finished(:revoked(pc)) =>
+      Processor { ..next.cpu, pc }.after(next.memory, max(left - 1 - memory.bytes.size / 64, 0))
+    else => (self, memory, left)
+  }
 }
 
-// This is just the state that `steps` instructions lead to from the earlier one. If the outcome is
-// a halt or a fault, the instruction at `pc` is the one that gives it.
+// This is just the state that a run of `max_steps` leads to from the earlier one, and it used
+// `steps`. If the outcome is a halt or a fault, the instruction at `pc` is the one that gives it.
 internal spec fn Processor.ended_run(
   self,
   memory: Memory,
   earlier: Processor,
   earlier_memory: Memory,
+  max_steps: Int,
   outcome: Outcome,
   steps: Int,
 ) -> Bool {
   passed = if outcome is :halted(_) { steps - 1 } else { steps }
   passed >= 0
-    and identical(earlier.after(earlier_memory, passed), (self, memory))
+    and identical(earlier.after(earlier_memory, max_steps), (self, memory, max_steps - passed))
+    and (passed == max_steps) == (outcome == :out_of_steps)
     and match outcome {
       :halted(answer) => @current(memory) is some(instruction)
         and instruction.opcode == :halt
@@ -262,6 +296,17 @@ pub proof fn reads_only_what_it_may(cpu: Processor, memory: Memory, other: Memor
       :load32 => { prove kept }
       :load64 => { prove kept }
       :invoke => { prove kept }
+      :revoke => {
+        if here.ending is :finished(_) {
+          start = cpu.registers.get(instruction.y).as_number()
+          end = start + cpu.operand(instruction)
+          registers.revoking_has_one_result(
+            cpu.registers, here.cpu.registers, there.cpu.registers, start, end,
+          )
+        }
+
+        prove kept
+      }
       :jump_to | :call | :call_to | :point_to => {
         prove kept by { cases instruction.opcode }
       }

@@ -41,10 +41,51 @@ internal inline fn Registers.set(edit self, register: Register, content: Value) 
 
 // Each pointer that's revoked leaves its address, as a number.
 internal fn Registers.revoke(edit self, range: Bounds) {
+  claim @only_revoked(old self, range.base, range.top)
+  claim every right: Right {
+    if (old self).lack(right) { @lack(right) }
+  }
+
   for register in 0..register_count {
+    invariant @numbers == old @numbers
+    invariant every other in 0..register_count {
+      @pointers[other]
+        == if other < register and (old self).get(u8(other)).lies_in(range.base, range.top) {
+          none
+        } else {
+          (old @pointers)[other]
+        }
+    }
+
     if @pointers[register] is some(held) and held.is_revoked_by(range) {
       @pointers[register] = none
     }
+  }
+}
+
+// Each pointer that lay in start..end is now its address, and the rest are as they were before.
+internal spec fn Registers.only_revoked(self, before: Registers, start: Int, end: Int) -> Bool {
+  every register in 0..register_count {
+    held = before.get(u8(register))
+    @get(u8(register))
+      == if held.lies_in(start, end) { Value.number(held.as_number()) } else { held }
+  }
+}
+
+internal proof fn revoking_has_one_result(
+  before: Registers,
+  first: Registers,
+  second: Registers,
+  start: Int,
+  end: Int,
+) {
+  require first.only_revoked(before, start, end), second.only_revoked(before, start, end)
+  claim identical(first, second)
+
+  prove every register in 0..register_count { first.get(u8(register)) == second.get(u8(register)) }
+  prove every register in 0..register_count {
+    first.numbers[register] == second.numbers[register]
+      and first.pointers[register] == second.pointers[register]
   }
 }
 

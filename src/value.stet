@@ -14,3 +14,7 @@ pub fn Value.as_number(self) -> Int {
 internal spec fn Value.lacks(self, right: Right) -> Bool {
   not (self is :pointer(genuine) and genuine.grants(right))
 }
+
+internal spec fn Value.lies_in(self, start: Int, end: Int) -> Bool {
+  self is :pointer(genuine) and genuine.lies_in(start, end)
+}
