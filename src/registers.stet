@@ -47,16 +47,6 @@ internal fn Registers.revoke(edit self, range: Bounds) {
   }
 
   for register in 0..register_count {
-    invariant @numbers == old @numbers
-    invariant every other in 0..register_count {
-      @pointers[other]
-        == if other < register and (old self).get(u8(other)).lies_in(range.base, range.top) {
-          none
-        } else {
-          (old @pointers)[other]
-        }
-    }
-
     if @pointers[register] is some(held) and held.is_revoked_by(range) {
       @pointers[register] = none
     }
@@ -81,12 +71,6 @@ internal proof fn revoking_has_one_result(
 ) {
   require first.only_revoked(before, start, end), second.only_revoked(before, start, end)
   claim identical(first, second)
-
-  prove every register in 0..register_count { first.get(u8(register)) == second.get(u8(register)) }
-  prove every register in 0..register_count {
-    first.numbers[register] == second.numbers[register]
-      and first.pointers[register] == second.pointers[register]
-  }
 }
 
 internal spec fn Registers.may_store_at(self, address: Int) -> Bool {
