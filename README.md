@@ -26,7 +26,7 @@ fn main() {
 fault at 0x20: out of bounds: 8 bytes at 0x39, outside 0x30..0x40
 ```
 
-demo/main.stet is a protected allocator with clients that attack it. To try it, run `stet build demo/main.stet -o tmp/demo && tmp/demo`.
+demo/main.stet is a protected allocator, which frees and reuses objects, with clients that attack it. A use after free and a double free are among them. To try it, run `stet build demo/main.stet -o tmp/demo && tmp/demo`.
 
 ## Machines
 Use a `Machine` to run several modules together, to pause a program, or to look at its state. The host is trusted, and hands out the first pointers.
@@ -41,8 +41,11 @@ Use a `Machine` to run several modules together, to pause a program, or to look 
 | `new_key(count)` | Returns a key to `count` unused seals, or by default to one. There are 255 in all. |
 | `start(entry, arguments)` | Puts the arguments in r1 and up, and clears the other registers. |
 | `run(max_steps)` | Returns `:halted(value)`, `:faulted(fault)` or `:out_of_steps`. After the last, call it again to go on. |
-| `register(n)`, `pc()`, `steps()` | Show the processor's state, and how many instructions the last run finished. |
+| `revoke(pointer)` | Revokes the pointer's whole bounds, between runs. It needs no permission, so it can withdraw a program, and it uses no steps. A sealed pointer or a key is refused. |
+| `register(n)`, `pc()`, `steps()` | Show the processor's state, and how many steps the last run used. Each instruction that finishes is one, but a `revoke` is more. |
 | `load_bytes`, `store_bytes`, `load_slot`, `store_slot` | Reach memory through a pointer, with the same checks as a program. |
+
+**Revoking doesn't reach the copies that the host keeps outside the machine.** They still work, even if they're passed back in. `allocate` never reuses memory, revoked or not.
 
 The host derives pointers with `offset_by`, `narrowed`, `narrowed_exactly`, `restricted` and `sealed_with`. A `Fault` has the instruction's address as `pc`, and one of the causes in src/fault.stet.
 
@@ -56,6 +59,10 @@ The permissions are load (1), store (2), execute (4) and seal (8). They cover on
 **Bounds** lie on multiples of a *granule*, the smallest power of two that makes the object fewer than 128 granules long. So an object of under 128 bytes can start and end anywhere, one of 1,000 bytes has a granule of 8, and one of 1 MiB has a granule of 16 KiB. The address may leave the bounds, within a window of 512 granules that starts 128 below the base. Moving it out of that window, or out of the address space, traps.
 
 **A sealed pointer** can be copied, stored and inspected, but not used or changed. A *key* is a pointer with permission to seal, whose address is the seal's number. A module seals its entry point and its private object with one key, and hands out both. `invoke` opens the pair and enters the module in one step. It clears no registers, so the module should clear its own before it returns. A return pointer isn't sealed, and has the bounds and permissions of the caller's code. To keep those private, link to r0, and pass a sealed pair to be called back through.
+
+**Revoking** a range takes back every pointer whose bounds lie wholly inside it, in every register and all of memory, whatever its address, permissions or seal. That clears its tag and changes no byte, so a register is left with its address, as a number. A pointer that reaches any byte outside the range stays valid, as do one of length 0 and a key. Pointers that are derived afterwards work as usual. If the running code's own pointer is revoked, the next instruction faults as not a genuine pointer, until the host starts a program again.
+
+A program can revoke only through an unsealed pointer that may store, and only a range with exact bounds that's inside that pointer's and isn't all of them. So an allocator or a lender has to keep a wider pointer than the one that it gives out. A `revoke` uses one step, plus one for each whole 64 bytes of the machine's memory. If too few are left, it still finishes, and uses those.
 
 ## Instructions
 The registers r0 to r31 each hold a 64-bit number or a pointer, and r0 is always 0. Wherever a number is needed, a pointer counts as its address. Numbers wrap, and are little-endian in memory.
@@ -81,11 +88,12 @@ An instruction is 8 aligned bytes: the opcode, the registers `x`, `y` and `z`, a
 | 41, 42 | `narrow narrow_exact x, y, n` | x is y, limited to n bytes from its address. If that can't be represented, the first rounds outward and the second traps. |
 | 43 | `restrict x, y, n` | x is y, less any permission that isn't in n. |
 | 44 | `seal x, y, z` | x is y, sealed with the key z. |
+| 45 | `revoke y, n` | Revokes the n bytes from y's address. |
 | 50 | `get_tag x, y` | x is 1 if y is a pointer, and otherwise 0. |
 | 51–54 | `get_base get_length get_permissions get_seal x, y` | Inspects the pointer y. |
 | 58, 59 | `padded_length alignment_for x, n` | The length and alignment that give an object of n bytes exact bounds. |
 
-bench/main.stet measures about 150 to 400 million instructions a second on one core of a shared server. Filling the largest memory with 528 million pointers and following them all takes about 25 seconds.
+bench/main.stet measures about 150 to 400 million instructions a second on one core of a shared server. Filling the largest memory with 528 million pointers and following them all takes about 25 seconds. One `revoke` there takes about 3 seconds, or 0.1 if memory holds few pointers.
 
 ## What's proved
 For every pointer:
@@ -95,23 +103,26 @@ For every pointer:
 - A pointer that's stored reads back the same. Writing ordinary data clears the tag of every slot that it touches, and of no other, and an untagged slot never loads as a pointer.
 
 For every instruction:
-- It runs only if the code's pointer is unsealed, may execute, and covers it.
+- It runs only if the code's pointer is unsealed, may execute, and covers it. If that pointer has been revoked, it faults as not a genuine pointer.
 - A load or a store succeeds just when the register that it names holds an unsealed pointer with that permission for every byte, the machine has those bytes, and a slot is aligned.
-- It reads only itself and the bytes that it may load. No other byte or tag makes a difference to the registers, to what runs next or to a fault.
-- Only a store changes memory. It writes its register to the bytes that it asked for, and changes no others.
-- It changes no register but the one for its result, and r31 if it's `invoke`. `set`, `move` and `load_slot` put exactly the value that they name there, with its tag, so `set` always erases a pointer.
+- No byte or tag makes a difference to the registers, to what runs next or to a fault, except its own and those that it may load.
+- Only a store changes a byte of memory, and only a store or `revoke` changes a tag. A store writes its register to the bytes that it asked for, and changes no others.
+- Unless it's `revoke`, it changes no register but the one for its result, and r31 if it's `invoke`. `set`, `move` and `load_slot` put exactly the value that they name there, with its tag, so `set` always erases a pointer.
 - Each pointer that it makes is a copy of the register or slot that it names, or lies within the pointer that it names or the running code's. `offset`, `narrow`, `narrow_exact`, `restrict` and `seal` give just what the host's calls do, so the rules above hold of them.
 - Only `invoke` opens a seal. It opens just the two pointers that it names, and only if they have the same seal and the object isn't executable.
+- `revoke` succeeds just when the pointer that it names may revoke that range, and that pointer survives. Afterwards no register, slot or running code has a pointer to bytes wholly inside the range, sealed or not. It changes no byte, no number and no other pointer.
 - If it faults, it changes nothing.
 
 For every call of `Machine.run`:
 - It's those instructions one after another, and nothing else. A fault names the first one that failed.
 - It never gains a permission at an address, unless a pointer in the processor or its memory already had that one there, sealed or not.
-- It ends within `max_steps`, doesn't allocate, and can't panic.
+- It counts one step for each instruction that finishes, and the extra ones for each `revoke`.
+- It ends within `max_steps`, however often it revokes, doesn't allocate, and can't panic.
 
 For the host:
 - An allocation can only load and store, and execute if that was asked for. A program's pointer can only execute, and a key can only seal. No two allocations or programs overlap, and no two keys share a seal.
 - Its loads and stores succeed just when a program's would, and a store changes only the bytes that it asked for.
+- `revoke` refuses just a sealed pointer or a key, and then changes nothing. Otherwise it does to the pointer's bounds just what the instruction does to its range, and leaves `pc()` and `steps()` alone.
 - `start` leaves nothing in the registers but the arguments.
 - `tether.run` passes the program only the pointer to its data, and keeps to `max_steps`.
 - Assembling any text, or showing any fault, can't panic.
@@ -122,7 +133,8 @@ The proofs are about one call at a time, so they don't say that a module of your
 - These are tested, by examples and by running random programs beside the plain model in tests/, with pointers of every size:
   - which opcode is which, and the numbers that arithmetic, inspections and `load8` to `load64` give
   - where a branch, a call or a return goes, and that a bad target faults at the jump
-  - that a valid instruction succeeds, unless it's a load, a store or one of the five that derive a pointer
+  - that a valid instruction succeeds, unless it's a load, a store, `revoke` or one of the five that derive a pointer
   - which cause a refused instruction has.
-- Examples test the assembler's output, that `load_program` copies the program, and that an allocation which fits succeeds and is all zeros. A script in test/ uses both ends of the largest machine, and another checks that the compiler stops a host from building or changing a pointer.
+- Examples test the assembler's output, that `load_program` copies the program, and that an allocation which fits succeeds and is all zeros. Scripts in test/ use both ends of the largest machine, revoke on it, and check that the compiler stops a host from building or changing a pointer.
+- The demo's allocator is only tested, by examples, by random series of requests and frees, and by stopping a client partway through its calls.
 - An argument's range is checked as you call, unless the compiler proves it. So passing `start` more than 31 arguments panics.
