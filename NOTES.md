@@ -1,5 +1,8 @@
 # Notes
 
+## Open question
+- Should `copy_block` trap when it can't bring a pointer along? The ticket says that a block's pointers come along, and also that neither address has to be a multiple of 8. But a pointer that moves by a distance that isn't a multiple of 8 lands across two slots, and tagging either would forge a pointer (rule 4). The ticket lists no trap for this, so today the copy succeeds, and that pointer arrives as ordinary data. Trapping as misaligned would show the loss sooner, but would also refuse to copy a buffer of bytes that still has an old pointer in it.
+
 ## Rules that must always hold
 1. My program can't read, write or run a byte outside the range of the pointer that it uses.
 2. A derived pointer never reaches beyond its parent's range, even after rounding, and never gains a permission.
@@ -10,7 +13,9 @@
 7. No program bytes can crash or hang the program that hosts the processor.
 8. Once a range is revoked, no earlier pointer to bytes wholly inside it works again, wherever in the machine it was kept, sealed or not.
 9. Revoking changes no byte of memory and no other pointer, and a `revoke` that traps changes nothing.
-10. A run stays within its steps, however often it revokes.
+10. A run stays within its steps, however often it revokes or copies.
+11. After a copy, the destination holds exactly the bytes that the source held before, even if they overlap, and no other byte has changed.
+12. The pointers in a copied object work just as the original's do. Rule 4 outranks this for one that's only partly in the block, or that lands across two slots: its bytes arrive as ordinary data.
 
 ## Other rules
 - Nothing is allocated at address 0, so 0 can stand for null. Allocations are aligned to at least 8 bytes, and their memory is never allocated again, even after it's revoked.
@@ -21,6 +26,7 @@
 - An instruction ignores the fields that it doesn't use, but a register number above 31 is illegal in any of them.
 - Any pointer that may load or store numbers may load or store pointers too. A pointer that's loaded keeps its own permissions.
 - `store64` of a pointer stores only its address. `load64` of a stored pointer gives all 64 of its bits, as a number.
+- A copy that writes only part of a stored pointer clears its validity even if no byte changes, as when a block is copied onto itself.
 - `padded_length` and `alignment_for` trap on a length that's negative, or larger than the address space.
 - A key that's restricted so that it can't seal is no longer a key. It's revoked, and the host can revoke through it, like any other pointer with those bounds.
 - The demo's allocator frees an object only through the pointer that it gave out, or an exact copy. One that's sealed, has lost a permission or has another address traps, so lending such a pointer doesn't let the borrower free the object.
