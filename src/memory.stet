@@ -1,5 +1,5 @@
-// Memory, with one hidden tag bit for each 8-byte slot. Only storing a pointer sets a tag, and
-// every other write clears the tags of the slots that it touches.
+// Memory, with one hidden tag bit for each 8-byte slot. Only storing or copying a whole pointer
+// sets a tag, and every other write clears the tags of the slots that it touches.
 import ./bounds { Address, Bounds, Length, max_address }
 import ./fault { Cause }
 import ./pointer { Permission, Pointer, Right }
@@ -55,7 +55,13 @@ internal inline fn Memory.locate_slot(
 internal fn Memory.is_tagged(self, slot: Size) -> Bool {
   require slot * slot_size < @bytes.size
 
-  (@tags[slot >> 3] & tag_mask(slot)) != 0
+  has_tag(@tags, slot)
+}
+
+fn has_tag(tags: [u8], slot: Size) -> Bool {
+  require slot < 8 * tags.size
+
+  (tags[slot >> 3] & tag_mask(slot)) != 0
 }
 
 fn tag_mask(slot: Size) -> u8 { u8(1) << (slot & 7) }
@@ -156,6 +162,34 @@ internal inline fn Memory.store_slot(edit self, at: Address, stored: Value) {
   prove every slot in 0..@bytes.size / 8 {
     if slot != at / 8 {
       @bits_in(slot) == (old self).bits_in(slot) and @is_tagged(slot) == (old self).is_tagged(slot)
+    }
+  }
+}
+
+// Copies bytes, and the pointers among them, as if the whole source were read first.
+internal fn Memory.copy_block(edit self, from: Address, to: Address, size: Length) {
+  require from + size <= @bytes.size, to + size <= @bytes.size
+
+  if size == 0 { return }
+  @bytes.copy_items(from, to, size)
+  copy_tags(edit @tags, from, to, size)
+}
+
+// A slot that's filled from just one other gets its tag. Any other slot that's written loses its
+// own, or a program could forge a pointer out of pieces.
+fn copy_tags(edit tags: [u8], from: Address, to: Address, size: Length) {
+  require size > 0, from + size <= 64 * tags.size, to + size <= 64 * tags.size
+
+  (first, end) = (to / slot_size, (to + size).ceil_div(slot_size))
+  for done in 0..end - first {
+    // If the blocks overlap, this order reads each tag before it's overwritten.
+    slot = if to <= from { first + done } else { end - 1 - done }
+    source = slot * slot_size - to + from
+    is_whole = source % slot_size == 0 and from <= source <= from + size - slot_size
+    if is_whole and has_tag(tags, source / slot_size) {
+      tags[slot >> 3] |= tag_mask(slot)
+    } else {
+      tags[slot >> 3] &= ~tag_mask(slot)
     }
   }
 }
