@@ -1,24 +1,5 @@
-import tether { Bounds, Cause, Fault, Instruction, Machine, Overreach, Pointer, Value, assemble }
-
-// A machine whose first allocation is `area`, at 32..2080.
-type Trial { machine: Machine, area: Pointer }
-
-fn Trial.new(memory_size: tether.Length = 4096) -> Trial {
-  var machine = Machine.new(memory_size)
-  area = machine.allocate(2048)
-  Trial { machine, area }
-}
-
-// Starts a program with the area in r1 and the others in r2 and up. Returns its address.
-fn Trial.start(edit self, lines: [Str], others: [Pointer] = []) -> Int {
-  entry = @machine.load_program(assemble(lines.join("\n")))
-  @machine.start(entry, ([@area] + others).map(pointer => Value.pointer(pointer)))
-  entry.address
-}
-
-fn Trial.part(self, base: Int, top: Int) -> Pointer {
-  @area.offset_by(base - @area.address).narrowed_exactly(top - base)
-}
+import tether { Bounds, Cause, Fault, Instruction, Machine, Overreach, assemble }
+import ./trial { Trial }
 
 test "revoke assembles and shows like the other instructions" {
   expect assemble("revoke r1, r2 + 16") == [0x45, 0, 1, 2, 16, 0, 0, 0]
