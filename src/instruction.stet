@@ -52,6 +52,7 @@ pub table Opcode  | code: u8 | operands: [Operand] {
   store32         | 0x3a     | [:x, :y, :n]
   store64         | 0x3b     | [:x, :y, :n]
   store_slot      | 0x3c     | [:x, :y, :n]
+  copy_block      | 0x3d     | [:x, :y, :n]
 
   offset          | 0x40     | [:x, :y, :n]
   narrow          | 0x41     | [:x, :y, :n]

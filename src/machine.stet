@@ -136,8 +136,8 @@ pub fn Machine.start(edit self, entry: Pointer, arguments: [Value]) fails Cause 
 }
 
 // Runs for at most `max_steps` steps. Each instruction is one, but a `revoke` adds one for each
-// whole 64 bytes of memory, or as many as are left. After a halt or a fault, `pc` is still at that
-// instruction.
+// whole 64 bytes of memory, and a `copy_block` for each that it copies, or as many as are left.
+// After a halt or a fault, `pc` is still at that instruction.
 pub fn Machine.run(edit self, max_steps: Size) -> Outcome {
   claim never panics
   claim terminates

@@ -13,8 +13,9 @@ import ./value { Value }
 // Where a protected call puts the object that it opened.
 const object_register = 31
 
-// A `revoke` searches all of memory, so it uses an extra step for each this many bytes.
-const bytes_swept_per_step = 64
+// A `revoke` searches all of memory, and a `copy_block` can be as long. Each uses an extra step for
+// each this many bytes.
+const bytes_per_step = 64
 
 // How a run ended. A program that's out of steps carries on when it's run again.
 pub type Outcome = halted(Value) | faulted(Fault) | out_of_steps
@@ -63,28 +64,24 @@ internal fn Processor.run(edit self, edit memory: Memory, max_steps: Size) -> (O
     invariant @stayed_confined(memory, old self, old memory)
     invariant identical((old self).after(old memory, max_steps), @after(memory, max_steps - used))
 
-    (outcome, steps) = @run_until_revoke(edit memory, max_steps - used)
+    (outcome, steps) = @run_until_costly(edit memory, max_steps - used)
     used += steps
     if outcome is some(ending) { return (ending, used) }
-    used = min(used + memory.bytes.size / bytes_swept_per_step, max_steps)
   }
 
   (:out_of_steps, max_steps)
 }
 
-// Returns no outcome if it stopped after a `revoke`, and counts each instruction as one step. With
-// a `revoke` inside this loop, and not at its exit, every other instruction is a tenth slower.
-fn Processor.run_until_revoke(edit self, edit memory: Memory, max_steps: Size) -> (Outcome?, Size) {
+// Returns no outcome if it stopped after a `revoke` or a `copy_block`. With a `revoke` inside this
+// loop, and not at its exit, every other instruction is a tenth slower.
+fn Processor.run_until_costly(edit self, edit memory: Memory, max_steps: Size) -> (Outcome?, Size) {
   claim result.1 <= max_steps
   claim @stayed_confined(memory, old self, old memory)
   claim if result.0 is some(outcome) {
     @ended_run(memory, old self, old memory, max_steps, outcome, result.1)
   } else {
     result.1 >= 1
-      and identical(
-        (old self).after(old memory, max_steps),
-        @after(memory, max(max_steps - result.1 - memory.bytes.size / 64, 0)),
-      )
+      and identical((old self).after(old memory, max_steps), @after(memory, max_steps - result.1))
   }
 
   for done in 0..max_steps {
@@ -96,9 +93,9 @@ fn Processor.run_until_revoke(edit self, edit memory: Memory, max_steps: Size) -
 
     match next {
       :go_to(pc) => @pc = pc
-      :revoked(pc) => {
+      :costly(pc, extra_steps) => {
         @pc = pc
-        return (none, done + 1)
+        return (none, min(done + 1 + extra_steps, max_steps))
       }
       :halt(register) => return (:halted(@registers.get(register)), done + 1)
     }
@@ -107,8 +104,8 @@ fn Processor.run_until_revoke(edit self, edit memory: Memory, max_steps: Size) -
   (:out_of_steps, max_steps)
 }
 
-// A `revoke` goes on to an address too, but takes more steps.
-type Next = go_to(Address) | revoked(Address) | halt(Register)
+// A costly instruction goes on to an address too, but uses this many extra steps.
+type Next = go_to(Address) | costly(Address, Length) | halt(Register)
 
 inline fn Processor.step(edit self, edit memory: Memory) -> Next fails Cause {
   spec was = old self
@@ -126,13 +123,13 @@ inline fn Processor.step(edit self, edit memory: Memory) -> Next fails Cause {
   // A `revoke` succeeds just when the pointer that it names allows it, and that pointer survives.
   spec is_revoke = current is some(instruction) and instruction.opcode == :revoke
 
-  claim if succeeds { (result is :revoked(_)) == is_revoke }
+  claim if succeeds { (result is :costly(_, _)) == is_revoke }
   claim if current is some(instruction) and instruction.opcode == :revoke {
     spec named = was.registers.get(instruction.y)
     spec length = was.operand(instruction)
     succeeds == (named is :pointer(authority) and authority.may_revoke(length))
       and if succeeds {
-        result == :revoked(was.pc + 8)
+        result == :costly(was.pc + 8, memory.bytes.size / 64)
           and @only_revoked(memory, was, old memory, named.as_number(), named.as_number() + length)
           and not @holds_any_in(memory, named.as_number(), named.as_number() + length)
           and @registers.get(instruction.y) == named
@@ -265,6 +262,10 @@ inline fn Processor.step(edit self, edit memory: Memory) -> Next fails Cause {
     :store32 => @store(edit memory, y, n, 4, @number(x))
     :store64 => @store(edit memory, y, n, 8, @number(x))
     :store_slot => memory.store_slot(memory.locate_slot(@pointer(y), :store, n), @registers.get(x))
+    :copy_block => {
+      @copy_block(edit memory, x, y, n)
+      return :costly(@pc + instruction_size, n / bytes_per_step)
+    }
 
     :offset => @set(x, :pointer(@pointer(y).offset_by(n)))
     :narrow => @set(x, :pointer(@pointer(y).narrowed(n)))
@@ -273,7 +274,7 @@ inline fn Processor.step(edit self, edit memory: Memory) -> Next fails Cause {
     :seal => @set(x, :pointer(@pointer(y).sealed_with(@pointer(z))))
     :revoke => {
       @revoke(edit memory, @pointer(y).range_to_revoke(n))
-      return :revoked(@pc + instruction_size)
+      return :costly(@pc + instruction_size, memory.bytes.size / bytes_per_step)
     }
 
     :get_tag => @set(x, :number(Int(@registers.get(y) is :pointer(_))))
@@ -363,6 +364,14 @@ inline fn Processor.store(
   number: Int,
 ) fails Cause {
   memory.store_number(memory.locate(@pointer(through), :store, offset, width), width, number)
+}
+
+fn Processor.copy_block(self, edit memory: Memory, to: Register, from: Register, size: Int)
+    fails Cause {
+  // If both are at fault, the cause is the source's.
+  source = memory.locate(@pointer(from), :load, 0, size)
+  destination = memory.locate(@pointer(to), :store, 0, size)
+  memory.copy_block(source, destination, size)
 }
 
 inline fn Processor.pointer(self, register: Register) -> Pointer fails Cause {

@@ -221,8 +221,8 @@ spec fn Processor.after(self, memory: Memory, left: Int) -> (Processor, Memory, 
   next = @stepped(memory)
   match next.ending {
     :finished(:go_to(pc)) => Processor { ..next.cpu, pc }.after(next.memory, left - 1)
-    :finished(:revoked(pc)) =>
-      Processor { ..next.cpu, pc }.after(next.memory, max(left - 1 - memory.bytes.size / 64, 0))
+    :finished(:costly(pc, extra_steps)) =>
+      Processor { ..next.cpu, pc }.after(next.memory, max(left - 1 - extra_steps, 0))
     else => (self, memory, left)
   }
 }

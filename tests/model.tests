@@ -13,7 +13,7 @@ pub data Model {
   stored: Map<Int, Capability>,  // The pointers in memory, by their addresses.
   pc: Capability,
   is_pc_revoked: Bool = false,
-  steps: Int = 0,  // With no limit on what a `revoke` uses.
+  steps: Int = 0,  // With no limit on what a `revoke` or a copy uses.
 }
 
 fn Capability.granule(self) -> Int {
@@ -156,6 +156,16 @@ pub fn Model.revoke(edit self, base: Int, top: Int) {
   if not @pc.survives(base, top) { @is_pc_revoked = true }
 }
 
+// A pointer comes along if all of it is in the block, and it lands where a pointer can be stored.
+fn Model.copy_block(edit self, from: Int, to: Int, size: Int) {
+  before = copy self
+  for i in 0..size { @write(to + i, 1, before.bytes[from + i]) }
+  for at, held in before.stored {
+    landing = to + (at - from)
+    if at >= from and at + 8 <= from + size and landing % 8 == 0 { @stored[landing] = held }
+  }
+}
+
 fn Model.locate(self, register: Int, permission: Permission, offset: Int, size: Int) -> Int
     fails Cause {
   at = @capability(register).access(permission, offset, size)
@@ -212,6 +222,11 @@ fn Model.execute(edit self) -> Word? fails Cause {
         @write(slot, 8, capability.bits())
         @stored[slot] = capability
       }
+    }
+    0x3d => {
+      from = @locate(y, :load, 0, n)
+      @copy_block(from, @locate(x, :store, 0, n), n)
+      @steps += n / 64
     }
     0x40 => @registers[x] = :genuine(@capability(y).moved(n))
     0x41 | 0x42 => @registers[x] = :genuine(@capability(y).narrowed(n, is_exact: code == 0x42))
