@@ -208,6 +208,25 @@ test "revoking among many small pointers agrees with the model" (seed: u64) {
   pair.compare_memory()
 }
 
+// Random programs seldom copy a stored pointer, or part of one.
+test "copying among many stored pointers agrees with the model" (seed: u64) {
+  var pair = Pair.new(), rng = random.new(seed)
+  for _ in 0..10 {
+    pair.restart()
+    stores = List.filled_by(8, _ => "store_slot r{rng.below(8)}, r1, {8 * rng.below(40)}")
+    from = rng.below(160)
+    to = 8 * rng.below(20) + if rng.below(4) == 0 { rng.below(8) } else { from % 8 }
+    size = rng.below(1 << rng.below(9))
+    lines = stores + ["offset r8, r1, {to}\noffset r9, r1, {from}\ncopy_block r8, r9, {size}"]
+    for word in tether.assemble(lines.join("\n")).load_le64s(word => word) {
+      pair.patch(word)
+      expect pair.run(1) == :out_of_steps
+    }
+
+    pair.compare_memory()
+  }
+}
+
 test "any bytes end in a result, a fault or the step limit" (program: [u8], data_size: u16) {
   _ = tether.run(program, data_size, 1000)
 }
