@@ -123,7 +123,6 @@ inline fn Processor.step(edit self, edit memory: Memory) -> Next fails Cause {
   // A `revoke` succeeds just when the pointer that it names allows it, and that pointer survives.
   spec is_revoke = current is some(instruction) and instruction.opcode == :revoke
 
-  claim if succeeds { (result is :costly(_, _)) == is_revoke }
   claim if current is some(instruction) and instruction.opcode == :revoke {
     spec named = was.registers.get(instruction.y)
     spec length = was.operand(instruction)
@@ -134,6 +133,17 @@ inline fn Processor.step(edit self, edit memory: Memory) -> Next fails Cause {
           and not @holds_any_in(memory, named.as_number(), named.as_number() + length)
           and @registers.get(instruction.y) == named
       }
+  }
+
+  // A copy succeeds just when y may load the whole block, and x may store it.
+  claim if current is some(instruction) and instruction.opcode == :copy_block {
+    spec size = was.operand(instruction)
+    succeeds == was.may_copy(old memory, instruction.x, instruction.y, size)
+      and if succeeds { result == :costly(was.pc + 8, size / 64) }
+  }
+
+  claim if succeeds {
+    (result is :costly(_, _)) == (is_revoke or current?.opcode == :copy_block)
   }
 
   // A load or a store succeeds just when the pointer that it names allows it.

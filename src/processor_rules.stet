@@ -45,7 +45,16 @@ spec fn Processor.may_access(self, memory: Memory, through: Register, access: Ac
     and (not access.is_slot or access.start % 8 == 0)
 }
 
-// Only a store changes memory. It writes x, just where it asked to, and a number leaves no tag.
+spec fn Processor.may_copy(self, memory: Memory, to: Register, from: Register, size: Int) -> Bool {
+  size >= 0
+    and @registers.get(from) is :pointer(source)
+    and @registers.get(to) is :pointer(destination)
+    and memory.permits(source, :load, source.address, size)
+    and memory.permits(destination, :store, destination.address, size)
+}
+
+// Only a store or a copy changes memory, and just where it asked to. A store writes x, and a number
+// leaves no tag.
 spec fn Processor.explains_memory(
   self,
   instruction: Instruction,
@@ -65,6 +74,11 @@ spec fn Processor.explains_memory(
             @registers.get(instruction.x).as_number(),
           )
       }
+  } else if instruction.opcode == :copy_block {
+    from = @registers.get(instruction.y).as_number()
+    to = @registers.get(instruction.x).as_number()
+    size = @operand(instruction)
+    after.only_changed_in(before, to, to + size) and after.holds_copy(before, from, to, size)
   } else {
     identical(after, before)
   }
@@ -74,7 +88,7 @@ spec fn Processor.explains_memory(
 spec fn writes_to(instruction: Instruction, register: Register) -> Bool {
   register != 0 and match instruction.opcode {
     :halt | :jump | :jump_to | :beq | :bne | :blt | :bge | :bltu | :bgeu => false
-    :store8 | :store16 | :store32 | :store64 | :store_slot | :revoke => false
+    :store8 | :store16 | :store32 | :store64 | :store_slot | :copy_block | :revoke => false
     :invoke => register == instruction.x or register == 31
     else => register == instruction.x
   }
@@ -296,6 +310,7 @@ pub proof fn reads_only_what_it_may(cpu: Processor, memory: Memory, other: Memor
       :load32 => { prove kept }
       :load64 => { prove kept }
       :invoke => { prove kept }
+      :copy_block => { prove kept }
       :revoke => {
         if here.ending is :finished(_) {
           start = cpu.registers.get(instruction.y).as_number()
