@@ -42,7 +42,7 @@ Use a `Machine` to run several modules together, to pause a program, or to look 
 | `start(entry, arguments)` | Puts the arguments in r1 and up, and clears the other registers. |
 | `run(max_steps)` | Returns `:halted(value)`, `:faulted(fault)` or `:out_of_steps`. After the last, call it again to go on. |
 | `revoke(pointer)` | Revokes the pointer's whole bounds, between runs. It needs no permission, so it can withdraw a program, and it uses no steps. A sealed pointer or a key is refused. |
-| `register(n)`, `pc()`, `steps()` | Show the processor's state, and how many steps the last run used. Each instruction that finishes is one, but a `revoke` is more. |
+| `register(n)`, `pc()`, `steps()` | Show the processor's state, and how many steps the last run used. Each instruction that finishes is one, but a `revoke` or a `copy_block` can be more. |
 | `load_bytes`, `store_bytes`, `load_slot`, `store_slot` | Reach memory through a pointer, with the same checks as a program. |
 
 **Revoking doesn't reach the copies that the host keeps outside the machine.** They still work, even if they're passed back in. `allocate` never reuses memory, revoked or not.
@@ -64,6 +64,10 @@ The permissions are load (1), store (2), execute (4) and seal (8). They cover on
 
 A program can revoke only through an unsealed pointer that may store, and only a range with exact bounds that's inside that pointer's and isn't all of them. So an allocator or a lender has to keep a wider pointer than the one that it gives out. A `revoke` uses one step, plus one for each whole 64 bytes of the machine's memory. If too few are left, it still finishes, and uses those.
 
+**Copying** a block with `copy_block` brings its pointers along, with the same address, bounds, permissions and seal. Numbers stay numbers. Neither address nor the length has to be a multiple of 8, and if the blocks overlap, the result is as if the whole source had been read first. **But a pointer only comes along if all 8 of its bytes are in the block, and the two addresses differ by a multiple of 8.** Otherwise its bytes arrive as ordinary data, with no trap, and clear the tag of each slot that they touch. A tag there would forge a pointer.
+
+A copy traps unless its source is an unsealed pointer that may load every byte, and its destination is one that may store them. If both are at fault, the cause is the source's. A negative length is out of bounds, and a copy of 0 bytes makes the same checks and changes nothing. A copy uses one step, plus one for each whole 64 bytes of its length. If too few are left, it still finishes, and uses those.
+
 ## Instructions
 The registers r0 to r31 each hold a 64-bit number or a pointer, and r0 is always 0. Wherever a number is needed, a pointer counts as its address. Numbers wrap, and are little-endian in memory.
 
@@ -84,6 +88,7 @@ An instruction is 8 aligned bytes: the opcode, the registers `x`, `y` and `z`, a
 | 30–33 | `load8 load16 load32 load64 x, y, n` | Loads an unsigned number from y + n, aligned or not. |
 | 38–3b | `store8 store16 store32 store64 x, y, n` | Stores a number at y + n, and clears the tag of each slot that it touches. |
 | 34, 3c | `load_slot store_slot x, y, n` | Loads or stores the 8 aligned bytes at y + n, with their tag. |
+| 3d | `copy_block x, y, n` | Copies the n bytes at y's address to x's, with their pointers, and changes no register. |
 | 40 | `offset x, y, n` | x is y, moved by n bytes. |
 | 41, 42 | `narrow narrow_exact x, y, n` | x is y, limited to n bytes from its address. If that can't be represented, the first rounds outward and the second traps. |
 | 43 | `restrict x, y, n` | x is y, less any permission that isn't in n. |
@@ -93,7 +98,7 @@ An instruction is 8 aligned bytes: the opcode, the registers `x`, `y` and `z`, a
 | 51–54 | `get_base get_length get_permissions get_seal x, y` | Inspects the pointer y. |
 | 58, 59 | `padded_length alignment_for x, n` | The length and alignment that give an object of n bytes exact bounds. |
 
-bench/main.stet measures about 150 to 400 million instructions a second on one core of a shared server. Filling the largest memory with 528 million pointers and following them all takes about 25 seconds. One `revoke` there takes about 3 seconds, or 0.1 if memory holds few pointers.
+bench/main.stet measures about 150 to 400 million instructions a second on one core of a shared server. Filling the largest memory with 528 million pointers and following them all takes about 25 seconds. One `revoke` there takes about 3 seconds, or 0.1 if memory holds few pointers. Copying all of it takes about 2.
 
 ## What's proved
 For every pointer:
@@ -106,7 +111,8 @@ For every instruction:
 - It runs only if the code's pointer is unsealed, may execute, and covers it. If that pointer has been revoked, it faults as not a genuine pointer.
 - A load or a store succeeds just when the register that it names holds an unsealed pointer with that permission for every byte, the machine has those bytes, and a slot is aligned.
 - No byte or tag makes a difference to the registers, to what runs next or to a fault, except its own and those that it may load.
-- Only a store changes a byte of memory, and only a store or `revoke` changes a tag. A store writes its register to the bytes that it asked for, and changes no others.
+- Only a store or `copy_block` changes a byte of memory, and only those or `revoke` change a tag. A store writes its register to the bytes that it asked for, and changes no others.
+- `copy_block` succeeds just when n isn't negative, y may load the whole block, x may store it, and the machine has those bytes. The destination then holds exactly the bytes that the source held, even if they overlap. A slot that's copied whole to another loads as the same pointer or number, and any other slot that's written has no tag. It changes no register, and no other byte or tag.
 - Unless it's `revoke`, it changes no register but the one for its result, and r31 if it's `invoke`. `set`, `move` and `load_slot` put exactly the value that they name there, with its tag, so `set` always erases a pointer.
 - Each pointer that it makes is a copy of the register or slot that it names, or lies within the pointer that it names or the running code's. `offset`, `narrow`, `narrow_exact`, `restrict` and `seal` give just what the host's calls do, so the rules above hold of them.
 - Only `invoke` opens a seal. It opens just the two pointers that it names, and only if they have the same seal and the object isn't executable.
@@ -116,8 +122,8 @@ For every instruction:
 For every call of `Machine.run`:
 - It's those instructions one after another, and nothing else. A fault names the first one that failed.
 - It never gains a permission at an address, unless a pointer in the processor or its memory already had that one there, sealed or not.
-- It counts one step for each instruction that finishes, and the extra ones for each `revoke`.
-- It ends within `max_steps`, however often it revokes, doesn't allocate, and can't panic.
+- It counts one step for each instruction that finishes, and the extra ones for each `revoke` or `copy_block`.
+- It ends within `max_steps`, however often it revokes or copies, doesn't allocate, and can't panic.
 
 For the host:
 - An allocation can only load and store, and execute if that was asked for. A program's pointer can only execute, and a key can only seal. No two allocations or programs overlap, and no two keys share a seal.
@@ -133,8 +139,8 @@ The proofs are about one call at a time, so they don't say that a module of your
 - These are tested, by examples and by running random programs beside the plain model in tests/, with pointers of every size:
   - which opcode is which, and the numbers that arithmetic, inspections and `load8` to `load64` give
   - where a branch, a call or a return goes, and that a bad target faults at the jump
-  - that a valid instruction succeeds, unless it's a load, a store, `revoke` or one of the five that derive a pointer
-  - which cause a refused instruction has.
-- Examples test the assembler's output, that `load_program` copies the program, and that an allocation which fits succeeds and is all zeros. Scripts in test/ use both ends of the largest machine, revoke on it, and check that the compiler stops a host from building or changing a pointer.
+  - that a valid instruction succeeds, unless it's a load, a store, `copy_block`, `revoke` or one of the five that derive a pointer
+  - which cause a refused instruction has, and so that a copy's source is blamed first.
+- Examples test the assembler's output, that `load_program` copies the program, and that an allocation which fits succeeds and is all zeros. Scripts in test/ use both ends of the largest machine, revoke and copy on it, and check that the compiler stops a host from building or changing a pointer.
 - The demo's allocator is only tested, by examples, by random series of requests and frees, and by stopping a client partway through its calls.
 - An argument's range is checked as you call, unless the compiler proves it. So passing `start` more than 31 arguments panics.
