@@ -102,28 +102,28 @@ bench/main.stet measures about 150 to 400 million instructions a second on one c
 
 ## What's proved
 For every pointer:
-- A derived pointer never reaches beyond its parent's range, even after rounding, and never gains a permission. `narrowed` covers what was asked for, and adds at most 1/31 to its length. `restricted` drops just the permissions that it's asked to.
+- A derived pointer never reaches beyond its parent's range, even after rounding, and never gains a permission. `narrowed` covers the bytes that you ask for, and is at most 1/31 longer. `restricted(keep)` keeps the parent's permissions that are in `keep`, and drops the rest.
 - A request for exact bounds gets exactly those if the parent is unsealed and contains them, and they can be represented. Otherwise it's refused.
-- Sealing takes a key to that seal. A sealed pointer can't be used, offset, narrowed, restricted or sealed again.
+- Only a key to a seal can put that seal on a pointer. Until it's opened, a sealed pointer can't be used, offset, narrowed, restricted or sealed again.
 - A pointer that's stored reads back the same. Writing ordinary data clears the tag of every slot that it touches, and of no other, and an untagged slot never loads as a pointer.
 
 For every instruction:
 - It runs only if the code's pointer is unsealed, may execute, and covers it. If that pointer has been revoked, it faults as not a genuine pointer.
-- A load or a store succeeds just when the register that it names holds an unsealed pointer with that permission for every byte, the machine has those bytes, and a slot is aligned.
-- No byte or tag makes a difference to the registers, to what runs next or to a fault, except its own and those that it may load.
+- A load or a store succeeds just when the register that it names holds an unsealed pointer with that permission for every byte, and the machine has those bytes. `load_slot` and `store_slot` also need an aligned address.
+- It learns nothing from memory that it may not load. Only the instruction's own 8 bytes, and the bytes and tag that it loads, can affect the registers, what runs next or a fault.
 - Only a store or `copy_block` changes a byte of memory, and only those or `revoke` change a tag. A store writes its register to the bytes that it asked for, and changes no others.
-- `copy_block` succeeds just when n isn't negative, y may load the whole block, x may store it, and the machine has those bytes. The destination then holds exactly the bytes that the source held, even if they overlap. A slot that's copied whole to another loads as the same pointer or number, and any other slot that's written has no tag. It changes no register, and no other byte or tag.
+- `copy_block x, y, n` succeeds just when n isn't negative, y may load the whole block, x may store it, and the machine has those bytes. The destination then holds exactly the bytes that the source held, even if they overlap. A slot that's copied whole to another loads as the same pointer or number, and any other slot that's written has no tag. It changes no register, and no other byte or tag.
 - Unless it's `revoke`, it changes no register but the one for its result, and r31 if it's `invoke`. `set`, `move` and `load_slot` put exactly the value that they name there, with its tag, so `set` always erases a pointer.
 - Each pointer that it makes is a copy of the register or slot that it names, or lies within the pointer that it names or the running code's. `offset`, `narrow`, `narrow_exact`, `restrict` and `seal` give just what the host's calls do, so the rules above hold of them.
 - Only `invoke` opens a seal. It opens just the two pointers that it names, and only if they have the same seal and the object isn't executable.
-- `revoke` succeeds just when the pointer that it names may revoke that range, and that pointer survives. Afterwards no register, slot or running code has a pointer to bytes wholly inside the range, sealed or not. It changes no byte, no number and no other pointer.
+- `revoke` succeeds just when the pointer that it names may revoke that range, and that pointer survives. Afterwards no register, slot or running code has a pointer to bytes wholly inside the range, sealed or not. It changes no byte, no number and no other pointer, so keys and pointers of length 0 stay valid.
 - If it faults, it changes nothing.
 
 For every call of `Machine.run`:
-- It's those instructions one after another, and nothing else. A fault names the first one that failed.
-- It never gains a permission at an address, unless a pointer in the processor or its memory already had that one there, sealed or not.
-- It counts one step for each instruction that finishes, and the extra ones for each `revoke` or `copy_block`.
-- It ends within `max_steps`, however often it revokes or copies, doesn't allocate, and can't panic.
+- It runs the program's instructions one after another, and does nothing else. A fault names the first one that failed.
+- No pointer ends up with a permission at an address, unless some pointer in the machine already had it there. That counts sealed pointers, and those that the running program can't reach.
+- It counts one step for each instruction that finishes, and the extra ones for each `revoke` or `copy_block`, and stops when the count reaches `max_steps`. A last `revoke` or `copy_block` finishes even if it costs more than is left, and the excess is never counted. So even `run(1)` can take seconds on a large machine.
+- It doesn't allocate, and can't panic.
 
 For the host:
 - An allocation can only load and store, and execute if that was asked for. A program's pointer can only execute, and a key can only seal. No two allocations or programs overlap, and no two keys share a seal.
@@ -133,12 +133,15 @@ For the host:
 - `tether.run` passes the program only the pointer to its data, and keeps to `max_steps`.
 - Assembling any text, or showing any fault, can't panic.
 
+The rules about an instruction start from its decoded form. That every valid instruction's bytes decode, and to the right opcode, is only tested.
+
 The proofs are about one call at a time, so they don't say that a module of yours keeps its secrets. They don't cover timing, or the host's running out of memory. The processor's claims are on `step` and `run` in src/processor.stet, and their terms are in src/processor_rules.stet.
 
 ## What's only tested or checked
 - These are tested, by examples and by running random programs beside the plain model in tests/, with pointers of every size:
-  - which opcode is which, and the numbers that arithmetic, inspections and `load8` to `load64` give
+  - the numbers that arithmetic, inspections and `load8` to `load64` give
   - where a branch, a call or a return goes, and that a bad target faults at the jump
+  - the exact ends of the window that an address may move in
   - that a valid instruction succeeds, unless it's a load, a store, `copy_block`, `revoke` or one of the five that derive a pointer
   - which cause a refused instruction has, and so that a copy's source is blamed first.
 - Examples test the assembler's output, that `load_program` copies the program, and that an allocation which fits succeeds and is all zeros. Scripts in test/ use both ends of the largest machine, revoke and copy on it, and check that the compiler stops a host from building or changing a pointer.
