@@ -1,5 +1,7 @@
 // A processor and its memory, as the host sees them. The host hands out the first pointers, and a
 // program can only derive others from those.
+part machine_rules
+
 import ./bounds { Address, Bounds, Length, alignment_for, padded_length }
 import ./fault { Cause }
 import ./instruction { Register, instruction_size, register_count }

@@ -1,4 +1,5 @@
 // A host that shares its time among programs runs each of them in slices.
+import tether { Value }
 import ./trial { Trial }
 
 // The revoke uses 65 steps.
@@ -31,4 +32,43 @@ test "a copy takes as many steps in slices as in one run" {
 
   expect trial.machine.run(1) == :halted(:number(0))
   expect trial.machine.steps() == 1
+}
+
+type Action = count | revoke | copy_words(u8) | store_pointer | divide_by_zero | halt
+
+fn line_for(action: Action) -> Text {
+  match action {
+    :count => "add r3, r3, 1"
+    :revoke => "revoke r2, 16"
+    :copy_words(count) => "copy_block r2, r1, {4 * Int(count)}"
+    :store_pointer => "narrow r4, r2, 8\nstore_slot r4, r1, 0"
+    :divide_by_zero => "div r3, r3, 0"
+    :halt => "halt r3"
+  }
+}
+
+fn state_of(trial: Trial) -> (Int, List<Value>, List<Value>) {
+  registers = List.filled_by(32, number => trial.machine.register(u8(number)))
+  slots = List.filled_by(256, slot => trial.machine.load_slot(trial.area, 8 * slot))
+  (trial.machine.pc(), registers, slots)
+}
+
+test "after each slice, a loop is where one run would be" (actions: [Action], slices: [u8]) {
+  var started = Trial.new(1 << 13)
+  body = actions.map(line_for).join("\n")
+  _ = started.start(["again:", body, "jump again"], [started.area.offset_by(1024)])
+
+  var sliced = copy started, total: Size = 0, used = 0
+  for limit in slices {
+    outcome = sliced.machine.run(limit)
+    expect sliced.machine.steps() <= limit
+    total += limit
+    used += sliced.machine.steps()
+
+    var whole = copy started
+    expect outcome == whole.machine.run(total)
+    expect used == whole.machine.steps()
+    expect state_of(sliced) == state_of(whole)
+    if outcome != :out_of_steps { return }
+  }
 }
