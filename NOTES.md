@@ -13,9 +13,10 @@
 7. No program bytes can crash or hang the program that hosts the processor.
 8. Once a range is revoked, no earlier pointer to bytes wholly inside it works again, wherever in the machine it was kept, sealed or not.
 9. Revoking changes no byte of memory and no other pointer, and a `revoke` that traps changes nothing.
-10. A run stays within its steps, however often it revokes or copies.
+10. No run counts more than its own limit, however often it revokes or copies.
 11. After a copy, the destination holds exactly the bytes that the source held before, even if they overlap, and no other byte has changed.
 12. The pointers in a copied object work just as the original's do. Rule 4 outranks this for one that's only partly in the block, or that lands across two slots: its bytes arrive as ordinary data.
+13. However I slice a run, the same total of steps leaves the machine in the same state, up to its first halt or fault.
 
 ## Other rules
 - Nothing is allocated at address 0, so 0 can stand for null. Allocations are aligned to at least 8 bytes, and their memory is never allocated again, even after it's revoked.

@@ -39,11 +39,14 @@ Use a `Machine` to run several modules together, to pause a program, or to look 
 | `load_program(bytes)` | Returns a pointer that can only run the program. One of over 128 instructions may be padded with zeros, which trap if they're run. |
 | `allocate(size)` | Returns a pointer to zeroed memory of its own, padded to a length that has exact bounds. Using the padding doesn't trap. Pass `is_executable: true` for generated code. |
 | `new_key(count)` | Returns a key to `count` unused seals, or by default to one. There are 255 in all. |
-| `start(entry, arguments)` | Puts the arguments in r1 and up, and clears the other registers. |
+| `start(entry, arguments)` | Puts the arguments in r1 and up, and clears the other registers and any steps that are owed. |
 | `run(max_steps)` | Returns `:halted(value)`, `:faulted(fault)` or `:out_of_steps`. After the last, call it again to go on. |
 | `revoke(pointer)` | Revokes the pointer's whole bounds, between runs. It needs no permission, so it can withdraw a program, and it uses no steps. A sealed pointer or a key is refused. |
 | `register(n)`, `pc()`, `steps()` | Show the processor's state, and how many steps the last run used. Each instruction that finishes is one, but a `revoke` or a `copy_block` can be more. |
+| `steps_owed()` | Shows how many steps have to be paid before the next instruction. `run(machine.steps_owed() + 1)` runs exactly one. |
 | `load_bytes`, `store_bytes`, `load_slot`, `store_slot` | Reach memory through a pointer, with the same checks as a program. |
+
+**A program gets no further in slices than in one run of the same total.** A `revoke` or a `copy_block` with too few steps left still finishes, and the rest are owed. Later runs pay those before anything else, and count them in their steps, within their limits. A run that has none left after paying is out of steps, and runs no instruction. A refused `start` and the host's `revoke` leave what's owed alone.
 
 **Revoking doesn't reach the copies that the host keeps outside the machine.** They still work, even if they're passed back in. `allocate` never reuses memory, revoked or not.
 
@@ -62,11 +65,11 @@ The permissions are load (1), store (2), execute (4) and seal (8). They cover on
 
 **Revoking** a range takes back every pointer whose bounds lie wholly inside it, in every register and all of memory, whatever its address, permissions or seal. That clears its tag and changes no byte, so a register is left with its address, as a number. A pointer that reaches any byte outside the range stays valid, as do one of length 0 and a key. Pointers that are derived afterwards work as usual. If the running code's own pointer is revoked, the next instruction faults as not a genuine pointer, until the host starts a program again.
 
-A program can revoke only through an unsealed pointer that may store, and only a range with exact bounds that's inside that pointer's and isn't all of them. So an allocator or a lender has to keep a wider pointer than the one that it gives out. A `revoke` uses one step, plus one for each whole 64 bytes of the machine's memory. If too few are left, it still finishes, and uses those.
+A program can revoke only through an unsealed pointer that may store, and only a range with exact bounds that's inside that pointer's and isn't all of them. So an allocator or a lender has to keep a wider pointer than the one that it gives out. A `revoke` uses one step, plus one for each whole 64 bytes of the machine's memory.
 
 **Copying** a block with `copy_block` brings its pointers along, with the same address, bounds, permissions and seal. Numbers stay numbers. Neither address nor the length has to be a multiple of 8, and if the blocks overlap, the result is as if the whole source had been read first. **But a pointer only comes along if all 8 of its bytes are in the block, and the two addresses differ by a multiple of 8.** Otherwise its bytes arrive as ordinary data, with no trap, and clear the tag of each slot that they touch. A tag there would forge a pointer.
 
-A copy traps unless its source is an unsealed pointer that may load every byte, and its destination is one that may store them. If both are at fault, the cause is the source's. A negative length is out of bounds, and a copy of 0 bytes makes the same checks and changes nothing. A copy uses one step, plus one for each whole 64 bytes of its length. If too few are left, it still finishes, and uses those.
+A copy traps unless its source is an unsealed pointer that may load every byte, and its destination is one that may store them. If both are at fault, the cause is the source's. A negative length is out of bounds, and a copy of 0 bytes makes the same checks and changes nothing. A copy uses one step, plus one for each whole 64 bytes of its length.
 
 ## Instructions
 The registers r0 to r31 each hold a 64-bit number or a pointer, and r0 is always 0. Wherever a number is needed, a pointer counts as its address. Numbers wrap, and are little-endian in memory.
@@ -120,22 +123,23 @@ For every instruction:
 - If it faults, it changes nothing.
 
 For every call of `Machine.run`:
-- It runs the program's instructions one after another, and does nothing else. A fault names the first one that failed.
+- It pays the steps that are owed, then runs the program's instructions one after another, and does nothing else. A fault names the first one that failed.
 - No pointer ends up with a permission at an address, unless some pointer in the machine already had it there. That counts sealed pointers, and those that the running program can't reach.
-- It counts one step for each instruction that finishes, and the extra ones for each `revoke` or `copy_block`, and stops when the count reaches `max_steps`. A last `revoke` or `copy_block` finishes even if it costs more than is left, and the excess is never counted. So even `run(1)` can take seconds on a large machine.
+- It counts one step for each instruction that finishes, and the extra ones for each `revoke` or `copy_block`, and stops when the count reaches `max_steps`. A last `revoke` or `copy_block` finishes even if it costs more than is left, and the rest is owed. So even `run(1)` can take seconds on a large machine, but no other instruction runs until that's paid for.
+- However a run is sliced, the same total of steps gives the same outcome, counts as many steps and leaves the machine in the same state, up to its first halt or fault.
 - It doesn't allocate, and can't panic.
 
 For the host:
 - An allocation can only load and store, and execute if that was asked for. A program's pointer can only execute, and a key can only seal. No two allocations or programs overlap, and no two keys share a seal.
 - Its loads and stores succeed just when a program's would, and a store changes only the bytes that it asked for.
-- `revoke` refuses just a sealed pointer or a key, and then changes nothing. Otherwise it does to the pointer's bounds just what the instruction does to its range, and leaves `pc()` and `steps()` alone.
-- `start` leaves nothing in the registers but the arguments.
+- `revoke` refuses just a sealed pointer or a key, and then changes nothing. Otherwise it does to the pointer's bounds just what the instruction does to its range, and leaves `pc()`, `steps()` and `steps_owed()` alone.
+- `start` leaves nothing in the registers but the arguments, and no steps owed. If it's refused, it changes nothing.
 - `tether.run` passes the program only the pointer to its data, and keeps to `max_steps`.
 - Assembling any text, or showing any fault, can't panic.
 
 The rules about an instruction start from its decoded form. That every valid instruction's bytes decode, and to the right opcode, is only tested.
 
-The proofs are about one call at a time, so they don't say that a module of yours keeps its secrets. They don't cover timing, or the host's running out of memory. The processor's claims are on `step` and `run` in src/processor.stet, and their terms are in src/processor_rules.stet.
+The proofs are about one call at a time, so they don't say that a module of yours keeps its secrets. They don't cover timing, or the host's running out of memory. The processor's claims are on `step` and `run` in src/processor.stet, and their terms are in src/processor_rules.stet. The one about slices is in src/machine_rules.stet.
 
 ## What's only tested or checked
 - These are tested, by examples and by running random programs beside the plain model in tests/, with pointers of every size:
@@ -144,6 +148,6 @@ The proofs are about one call at a time, so they don't say that a module of your
   - the exact ends of the window that an address may move in
   - that a valid instruction succeeds, unless it's a load, a store, `copy_block`, `revoke` or one of the five that derive a pointer
   - which cause a refused instruction has, and so that a copy's source is blamed first.
-- Examples test the assembler's output, that `load_program` copies the program, and that an allocation which fits succeeds and is all zeros. Scripts in test/ use both ends of the largest machine, revoke and copy on it, and check that the compiler stops a host from building or changing a pointer.
+- Examples test the assembler's output, that `load_program` copies the program, and that an allocation which fits succeeds and is all zeros. Scripts in test/ use both ends of the largest machine, revoke and copy on it in one run and in slices, and check that the compiler stops a host from building or changing a pointer.
 - The demo's allocator is only tested, by examples, by random series of requests and frees, and by stopping a client partway through its calls.
 - An argument's range is checked as you call, unless the compiler proves it. So passing `start` more than 31 arguments panics.

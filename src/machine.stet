@@ -125,7 +125,7 @@ pub fn Machine.new_key(edit self, count: SealCount = 1) -> Pointer fails OutOfSe
 }
 
 // Gets ready to run from `entry`, with the arguments in r1 and up, and 0 in the other registers.
-// Memory stays as it is.
+// Memory stays as it is, and no steps are owed.
 pub fn Machine.start(edit self, entry: Pointer, arguments: [Value]) fails Cause {
   require arguments.size < register_count
   claim succeeds
@@ -138,8 +138,9 @@ pub fn Machine.start(edit self, entry: Pointer, arguments: [Value]) fails Cause 
 }
 
 // Runs for at most `max_steps` steps. Each instruction is one, but a `revoke` adds one for each
-// whole 64 bytes of memory, and a `copy_block` for each that it copies, or as many as are left.
-// After a halt or a fault, `pc` is still at that instruction.
+// whole 64 bytes of memory, and a `copy_block` for each that it copies. If too few are left, it
+// still finishes, and later runs pay the rest before anything else. After a halt or a fault, `pc`
+// is still at that instruction.
 pub fn Machine.run(edit self, max_steps: Size) -> Outcome {
   claim never panics
   claim terminates
@@ -147,6 +148,17 @@ pub fn Machine.run(edit self, max_steps: Size) -> Outcome {
   claim @cpu.stayed_confined(@ram, old @cpu, old @ram)
   claim @cpu.ended_run(@ram, old @cpu, old @ram, max_steps, result, @steps())
   claim @steps() <= max_steps and (result != :out_of_steps or @steps() == max_steps)
+
+  // A run that has no steps left after paying runs no instruction.
+  spec owed = (old self).steps_owed()
+
+  claim if max_steps <= owed {
+    result == :out_of_steps
+      and @steps_owed() == owed - max_steps
+      and @pc() == (old self).pc()
+      and identical(@cpu.registers, old @cpu.registers)
+      and identical(@ram, old @ram)
+  }
 
   (outcome, steps) = @cpu.run(edit @ram, max_steps)
   @last_steps = steps
@@ -179,9 +191,13 @@ pub fn Machine.register(self, number: Register) -> Value { @cpu.registers.get(nu
 // The address of the next instruction.
 pub fn Machine.pc(self) -> Address { @cpu.pc }
 
-// How many steps the last call of `run` used. A halt counts, and an instruction that faults
-// doesn't.
+// How many steps the last call of `run` used. A halt counts, as do the owed steps that it paid. An
+// instruction that faults doesn't.
 pub fn Machine.steps(self) -> Int { @last_steps }
+
+// How many steps later runs have to pay before the next instruction. To run exactly one
+// instruction, allow one step more than this.
+pub fn Machine.steps_owed(self) -> Size { @cpu.steps_owed }
 
 // The host reaches memory through pointers too, with the same checks as a program.
 

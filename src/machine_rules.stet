@@ -11,7 +11,25 @@ pub fn slicing_changes_nothing(machine: Machine, slices: [Size], total: Size) ->
   expected = whole.run(total)
 
   var sliced = copy machine, outcome = Outcome.out_of_steps, used: Size = 0
-  for limit in slices {
+  for index, limit in slices {
+    invariant outcome == :out_of_steps and used == slices[..index].sum()
+    invariant identical(sliced, Machine {
+      ..machine,
+      cpu: sliced.cpu,
+      ram: sliced.ram,
+      last_steps: sliced.last_steps,
+    })
+
+    invariant identical(
+      machine.cpu.after(machine.ram, total),
+      sliced.cpu.after(sliced.ram, total - used),
+    )
+
+    prove used + limit <= total by {
+      prove slices == slices[..index] + [limit] + slices[index + 1..]
+    }
+
+    proof processor.steps_add_up(sliced.cpu, sliced.ram, limit, total - used - limit)
     outcome = sliced.run(limit)
     used += sliced.steps()
     if outcome != :out_of_steps { break }

@@ -27,6 +27,8 @@ internal type Processor {
   // Revoking that pointer also empties its bounds, so only a fetch that fails has to look at this.
   is_code_revoked: Bool = false,
   internal readonly pc: Address,
+  // The extra steps of the last `revoke` or `copy_block` that no run has paid yet.
+  internal readonly steps_owed: Length = 0,
 }
   // Its permission was checked on entry, so a fetch only has to check its bounds.
   claim @code.seal == 0 and @code.allows(:execute)
@@ -64,6 +66,7 @@ internal fn Processor.run(edit self, edit memory: Memory, max_steps: Size) -> (O
     invariant @stayed_confined(memory, old self, old memory)
     invariant identical((old self).after(old memory, max_steps), @after(memory, max_steps - used))
 
+    used += @pay(max_steps - used)
     (outcome, steps) = @run_until_costly(edit memory, max_steps - used)
     used += steps
     if outcome is some(ending) { return (ending, used) }
@@ -72,9 +75,18 @@ internal fn Processor.run(edit self, edit memory: Memory, max_steps: Size) -> (O
   (:out_of_steps, max_steps)
 }
 
-// Returns no outcome if it stopped after a `revoke` or a `copy_block`. With a `revoke` inside this
-// loop, and not at its exit, every other instruction is a tenth slower.
+// Pays as many of the steps that are owed as it can, and returns how many that was.
+fn Processor.pay(edit self, available: Size) -> Size {
+  paid = min(@steps_owed, available)
+  @steps_owed -= paid
+  paid
+}
+
+// Returns no outcome if it stopped after a `revoke` or a `copy_block`, whose extra steps are then
+// owed. With a `revoke` inside this loop, and not at its exit, every other instruction is a tenth
+// slower.
 fn Processor.run_until_costly(edit self, edit memory: Memory, max_steps: Size) -> (Outcome?, Size) {
+  proved require @steps_owed == 0 or max_steps == 0
   claim result.1 <= max_steps
   claim @stayed_confined(memory, old self, old memory)
   claim if result.0 is some(outcome) {
@@ -95,7 +107,8 @@ fn Processor.run_until_costly(edit self, edit memory: Memory, max_steps: Size) -
       :go_to(pc) => @pc = pc
       :costly(pc, extra_steps) => {
         @pc = pc
-        return (none, min(done + 1 + extra_steps, max_steps))
+        @steps_owed = extra_steps
+        return (none, done + 1)
       }
       :halt(register) => return (:halted(@registers.get(register)), done + 1)
     }
@@ -112,6 +125,7 @@ inline fn Processor.step(edit self, edit memory: Memory) -> Next fails Cause {
   spec current = was.current(old memory)
 
   claim if fails { identical(self, old self) and identical(memory, old memory) }
+  claim @steps_owed == old @steps_owed
 
   // Nothing runs without the right to, and a jump to where there's none faults at the jump.
   claim if succeeds { current is not none }

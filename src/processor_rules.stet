@@ -191,6 +191,7 @@ internal spec fn Processor.only_revoked(
   @registers.only_revoked(earlier.registers, start, end)
     and memory.only_revoked(earlier_memory, start, end)
     and @pc == earlier.pc
+    and @steps_owed == earlier.steps_owed
     and if earlier.code.lies_in(start, end) {
       @is_code_revoked
     } else {
@@ -205,11 +206,14 @@ internal spec fn Processor.holds_any_in(self, memory: Memory, start: Int, end: I
     or any slot in 0..memory.bytes.size / 8 { memory.load_slot(8 * slot).lies_in(start, end) }
 }
 
-// It's about to run `entry`, and holds the arguments and nothing else.
+// It's about to run `entry`, owes no steps, and holds the arguments and nothing else.
 internal spec fn Processor.starts_with(self, entry: Pointer, arguments: [Value]) -> Bool {
-  @code == entry and @pc == entry.address and every register in 0..register_count {
-    @registers.get(u8(register)) == (arguments.get(register - 1) else :number(0))
-  }
+  @code == entry
+    and @pc == entry.address
+    and @steps_owed == 0
+    and every register in 0..register_count {
+      @registers.get(u8(register)) == (arguments.get(register - 1) else :number(0))
+    }
 }
 
 // How one instruction ended, and the state that it left.
@@ -226,18 +230,55 @@ fn Processor.stepped(self, memory: Memory) -> Stepped {
   Stepped { ending: :finished(next), cpu, memory: ram }
 }
 
-// The state that a run with this many steps left stops in, and how many it has left then. It stops
-// before an instruction that halts or faults.
-spec fn Processor.after(self, memory: Memory, left: Int) -> (Processor, Memory, Int) {
+// The state that a run with this many steps left stops in, and how many it has left then. It pays
+// what's owed before anything else, and stops before an instruction that halts or faults.
+internal spec fn Processor.after(self, memory: Memory, left: Int) -> (Processor, Memory, Int) {
   decreases left
 
   if left <= 0 { return (self, memory, 0) }
+  if @steps_owed > 0 {
+    paid = min(@steps_owed, left)
+    return Processor { ..self, steps_owed: @steps_owed - paid }.after(memory, left - paid)
+  }
+
   next = @stepped(memory)
   match next.ending {
     :finished(:go_to(pc)) => Processor { ..next.cpu, pc }.after(next.memory, left - 1)
     :finished(:costly(pc, extra_steps)) =>
-      Processor { ..next.cpu, pc }.after(next.memory, max(left - 1 - extra_steps, 0))
+      Processor { ..next.cpu, pc, steps_owed: extra_steps }.after(next.memory, left - 1)
     else => (self, memory, left)
+  }
+}
+
+// A run with more steps goes on from where the shorter one ran out, or stops where it stopped.
+internal proof fn steps_add_up(cpu: Processor, memory: Memory, first: Int, more: Int) {
+  require first >= 0, more >= 0
+  decreases first
+
+  spec paused = cpu.after(memory, first)
+  claim identical(
+    cpu.after(memory, first + more),
+    if paused.2 == 0 {
+      paused.0.after(paused.1, more)
+    } else {
+      (paused.0, paused.1, paused.2 + more)
+    },
+  )
+
+  if first == 0 { return }
+  if cpu.steps_owed > 0 {
+    paid = min(cpu.steps_owed, first)
+    steps_add_up(Processor { ..cpu, steps_owed: cpu.steps_owed - paid }, memory, first - paid, more)
+    return
+  }
+
+  next = cpu.stepped(memory)
+  match next.ending {
+    :finished(:go_to(pc)) =>
+      steps_add_up(Processor { ..next.cpu, pc }, next.memory, first - 1, more)
+    :finished(:costly(pc, steps_owed)) =>
+      steps_add_up(Processor { ..next.cpu, pc, steps_owed }, next.memory, first - 1, more)
+    else => {}
   }
 }
 

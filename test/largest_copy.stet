@@ -17,7 +17,7 @@ fn main() -> u8 {
   machine.store_slot(area, half - 8, :pointer(area))
   machine.start(entry, [:pointer(area)])
 
-  // Two copies use 8,388,609 steps each, and the third gets what's left.
+  // Two copies use 8,388,609 steps each, and the third owes some of its steps.
   outcome = machine.run(20_000_000)
   is_stopped = outcome == :out_of_steps and machine.steps() == 20_000_000
   is_at_jump = machine.pc() == entry.address + 16

@@ -9,7 +9,7 @@ fn main() -> u8 {
   machine.store_slot(area, last_slot, :pointer(area.narrowed(16)))
   machine.start(entry, [:pointer(area)])
 
-  // The first revoke uses 66,584,577 steps, and the second gets what's left.
+  // The first revoke uses 66,584,577 steps, and the second owes some of its steps.
   outcome = machine.run(100_000_000)
   is_stopped = outcome == :out_of_steps and machine.steps() == 100_000_000
   is_at_jump = machine.pc() == entry.address + 8

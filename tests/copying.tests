@@ -141,7 +141,7 @@ test "a copy uses a step for each whole 64 bytes" {
   expect trial.machine.steps() == steps
 }
 
-test "a copy with too few steps still finishes, and leaves no debt" {
+test "a copy with too few steps still finishes, and owes the rest" {
   var trial = Trial.new()
   contents = List.filled_by(1001, i => u8(1 + i % 255))
   trial.machine.store_bytes(trial.area, 0, contents)
@@ -153,5 +153,6 @@ test "a copy with too few steps still finishes, and leaves no debt" {
   expect trial.machine.run(limit) == :out_of_steps
   expect trial.machine.steps() == limit and trial.machine.pc() == start + 8
   expect trial.machine.load_bytes(trial.area, 1024, 1001) == contents
-  expect trial.machine.run(1) == :halted(:number(0))
+  expect trial.machine.steps_owed() == 16 - limit
+  expect trial.machine.run(16 - limit + 1) == :halted(:number(0))
 }

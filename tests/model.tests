@@ -13,7 +13,7 @@ pub data Model {
   stored: Map<Int, Capability>,  // The pointers in memory, by their addresses.
   pc: Capability,
   is_pc_revoked: Bool = false,
-  steps: Int = 0,  // With no limit on what a `revoke` or a copy uses.
+  steps: Int = 0,  // All that the program has used since it started, paid for or not.
 }
 
 fn Capability.granule(self) -> Int {

@@ -7,7 +7,14 @@ import ./model { Capability, Model, Word }
 // Small enough to compare in full. The programs get a pointer that goes far beyond it, too.
 const memory_size = 2048
 
-type Pair { machine: Machine, model: Model, code: Pointer, area: Pointer, key: Pointer }
+type Pair {
+  machine: Machine,
+  model: Model,
+  code: Pointer,
+  area: Pointer,
+  key: Pointer,
+  steps_paid: Int = 0,  // What the runs since the last start have counted.
+}
 
 fn capability_of(pointer: Pointer) -> Capability {
   Capability {
@@ -55,6 +62,7 @@ fn Pair.restart(edit self) {
   @machine.start(@code, arguments)
   @model.pc = capability_of(@code)
   @model.is_pc_revoked = false
+  (@model.steps, @steps_paid) = (0, 0)
   @model.registers = List.filled_by(32, i => word_of(arguments.get(i - 1) else :number(0)))
 }
 
@@ -67,9 +75,9 @@ fn Pair.patch(edit self, word: u64) {
 
 type Ending = halted(Word) | faulted(Fault) | out_of_steps
 
-fn run_model(edit plain: Model, steps: Size) -> Ending {
-  plain.steps = 0
-  while plain.steps < steps {
+// Runs until the program has used this many steps since it started.
+fn run_model(edit plain: Model, budget: Int) -> Ending {
+  while plain.steps < budget {
     halted = plain.step() catch cause { return :faulted(Fault { pc: plain.pc.address, cause }) }
     if halted is some(word) { return :halted(word) }
   }
@@ -84,12 +92,16 @@ fn Pair.run(edit self, steps: Size) -> Ending {
     :out_of_steps => :out_of_steps
   }
 
-  expect ending == run_model(edit @model, steps)
-  expect @machine.steps() == min(@model.steps, steps)
+  expect ending == run_model(edit @model, @steps_paid + steps)
+  expect @machine.steps() == min(@model.steps - @steps_paid, steps)
+  @steps_paid += @machine.steps()
+  expect @machine.steps_owed() == @model.steps - @steps_paid
   expect @machine.pc() == @model.pc.address
   expect List.filled_by(32, i => word_of(@machine.register(u8(i)))) == @model.registers
   ending
 }
+
+fn Pair.run_one_instruction(edit self) -> Ending { @run(@machine.steps_owed() + 1) }
 
 fn Pair.compare_memory(self) {
   all = whole_address_space()
@@ -138,14 +150,17 @@ fn compare_runs(seed: u64, rounds: Size) -> Set<Opcode> {
       instruction = any_instruction(edit rng)
       damage = if rng.below(20) == 0 { u64(1) << rng.below(32) } else { 0 }
       pair.patch(instruction.encode() ^ damage)
-      if pair.run(1) is not :faulted(_) and damage == 0 { succeeded.add(instruction.opcode) }
+      if pair.run_one_instruction() is not :faulted(_) and damage == 0 {
+        succeeded.add(instruction.opcode)
+      }
     }
 
     pair.compare_memory()
 
-    // Run what was written once more, without stopping between instructions.
+    // Run what was written once more, without stopping between instructions, and then in slices.
     pair.restart()
     _ = pair.run(40)
+    for _ in 0..3 { _ = pair.run(rng.below(40)) }
   }
 
   pair.compare_memory()
@@ -169,7 +184,7 @@ test "a pointer of any size agrees with the model, and survives a trip through m
       "{opcode.name} r8, r{7 + rng.below(2)}, {size}\nstore_slot r8, r1, 0\nload_slot r8, r1, 0"
     for word in tether.assemble(lines).load_le64s(word => word) {
       pair.patch(word)
-      _ = pair.run(1)
+      _ = pair.run_one_instruction()
     }
   }
 
@@ -194,8 +209,8 @@ test "revoking among many small pointers agrees with the model" (seed: u64) {
     lines = "offset r{register}, r7, {start}\n{action}\nstore_slot r{register}, r1, {slot}"
     for word in tether.assemble(lines).load_le64s(word => word) {
       pair.patch(word)
-      _ = pair.run(1)
-      if pair.model.is_pc_revoked { _ = pair.run(1) }
+      _ = pair.run_one_instruction()
+      if pair.model.is_pc_revoked { _ = pair.run_one_instruction() }
     }
 
     if rng.below(8) == 0 {
@@ -220,7 +235,7 @@ test "copying among many stored pointers agrees with the model" (seed: u64) {
     lines = stores + ["offset r8, r1, {to}\noffset r9, r1, {from}\ncopy_block r8, r9, {size}"]
     for word in tether.assemble(lines.join("\n")).load_le64s(word => word) {
       pair.patch(word)
-      expect pair.run(1) == :out_of_steps
+      expect pair.run_one_instruction() == :out_of_steps
     }
 
     pair.compare_memory()

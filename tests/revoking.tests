@@ -111,15 +111,16 @@ test "a loop of revokes stops at the limit, and the last one still finishes" {
   expect trial.machine.register(2) == :number(32)
 }
 
-test "a revoke uses a step for each whole 64 bytes of memory, and leaves no debt" {
+test "a revoke uses a step for each whole 64 bytes of memory, and the next run pays the rest" {
   (memory_size, steps) = each((4095, 64), (4096, 65), (4159, 65), (4160, 66))
   var trial = Trial.new(memory_size)
   _ = trial.start(["revoke r1, 16", "revoke r1, 16", "halt r0"], [trial.part(32, 48)])
   expect trial.machine.run(0) == :out_of_steps
   expect trial.machine.register(2) is :pointer(_)
   expect trial.machine.run(1) == :out_of_steps
+  expect trial.machine.steps_owed() == steps - 1
   expect trial.machine.run(1000) == :halted(:number(0))
-  expect trial.machine.steps() == steps + 1
+  expect trial.machine.steps() == (steps - 1) + steps + 1
 }
 
 test "code that revokes its own pointer faults at the next instruction, until it's started again" {

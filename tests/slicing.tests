@@ -1,5 +1,5 @@
 // A host that shares its time among programs runs each of them in slices.
-import tether { Value }
+import tether { Fault, Value, assemble }
 import ./trial { Trial }
 
 // The revoke uses 65 steps.
@@ -12,29 +12,64 @@ test "a revoke takes as many steps in slices as in one run" {
   expect whole.run(1000) == :halted(:number(7))
   expect whole.steps() == 67
 
-  for _ in 0..6 {
+  for owed in [55, 45, 35, 25, 15, 5] {
     expect trial.machine.run(10) == :out_of_steps
-    expect trial.machine.steps() == 10
+    expect trial.machine.steps() == 10 and trial.machine.steps_owed() == owed
     expect trial.machine.register(2) == :number(0) and trial.machine.pc() == start + 8
   }
 
   expect trial.machine.run(10) == :halted(:number(7))
-  expect trial.machine.steps() == 7
+  expect trial.machine.steps() == 7 and trial.machine.steps_owed() == 0
 }
 
 test "a copy takes as many steps in slices as in one run" {
   var trial = Trial.new()
   start = trial.start(["copy_block r2, r1, 1001", "halt r0"], [trial.area.offset_by(1024)])
-  for limit in [1, 0, 15] {
+  for (limit, owed) in [(1, 15), (0, 15), (15, 0)] {
     expect trial.machine.run(limit) == :out_of_steps
     expect trial.machine.steps() == limit and trial.machine.pc() == start + 8
+    expect trial.machine.steps_owed() == owed
   }
 
   expect trial.machine.run(1) == :halted(:number(0))
   expect trial.machine.steps() == 1
 }
 
+test "starting a program clears what's owed, but a refused start and the host's revoke don't" {
+  var trial = Trial.new()
+  entry = trial.machine.load_program(assemble(revoke_then_halt.join("\n")))
+  trial.machine.start(entry, [:pointer(trial.area)])
+  expect trial.machine.run(10) == :out_of_steps
+
+  trial.machine.revoke(trial.area)
+  expect trial.machine.start(trial.area, []) fails :missing_permission(:execute)
+  expect trial.machine.steps_owed() == 55
+
+  trial.machine.start(entry, [:pointer(trial.area)])
+  expect trial.machine.steps_owed() == 0
+  expect trial.machine.run(1000) == :halted(:number(7))
+  expect trial.machine.steps() == 67
+}
+
+test "a program that's withdrawn pays what it owes before it faults" {
+  var trial = Trial.new()
+  entry = trial.machine.load_program(assemble(revoke_then_halt.join("\n")))
+  trial.machine.start(entry, [:pointer(trial.area)])
+  expect trial.machine.run(10) == :out_of_steps
+
+  trial.machine.revoke(entry)
+  for steps in [55, 0] {
+    expect trial.machine.run(1000)
+      == :faulted(Fault { pc: entry.address + 8, cause: :not_a_pointer })
+    expect trial.machine.steps() == steps
+  }
+}
+
 type Action = count | revoke | copy_words(u8) | store_pointer | divide_by_zero | halt
+
+// The test starts again for each slice, so a long list of them would be slow.
+type Slices = List<u8> where it.size <= 20
+type Actions = List<Action> where it.size <= 20
 
 fn line_for(action: Action) -> Text {
   match action {
@@ -47,13 +82,13 @@ fn line_for(action: Action) -> Text {
   }
 }
 
-fn state_of(trial: Trial) -> (Int, List<Value>, List<Value>) {
+fn state_of(trial: Trial) -> (Int, Int, List<Value>, List<Value>) {
   registers = List.filled_by(32, number => trial.machine.register(u8(number)))
   slots = List.filled_by(256, slot => trial.machine.load_slot(trial.area, 8 * slot))
-  (trial.machine.pc(), registers, slots)
+  (trial.machine.pc(), trial.machine.steps_owed(), registers, slots)
 }
 
-test "after each slice, a loop is where one run would be" (actions: [Action], slices: [u8]) {
+test "after each slice, a loop is where one run would be" (actions: Actions, slices: Slices) {
   var started = Trial.new(1 << 13)
   body = actions.map(line_for).join("\n")
   _ = started.start(["again:", body, "jump again"], [started.area.offset_by(1024)])
