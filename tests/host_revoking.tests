@@ -1,4 +1,4 @@
-import tether { Cause, Fault, Machine, Outcome, Pointer, Value, assemble }
+import tether { Bounds, Cause, Fault, Machine, Outcome, Pointer, Value, assemble }
 
 fn stale_at(pc: Int) -> Outcome { :faulted(Fault { pc, cause: :not_a_pointer }) }
 
@@ -45,6 +45,26 @@ test "the host can't revoke a sealed pointer or a key" {
   expect machine.revoke(target) fails refusal and refusal == cause
   expect machine.load_slot(area, 0) == :pointer(area)
   expect machine.run(1) == :halted(:pointer(area))
+}
+
+test "a key that's lost its permission can't trick the host into revoking memory" {
+  var machine = Machine.new(4096)
+  other = machine.load_program(assemble("halt r0"))
+  object = machine.allocate(16)
+  expect other.bounds == Bounds { base: 8, top: 16 }
+  expect object.bounds == Bounds { base: 16, top: 32 }
+  key = machine.new_key(127)
+  entry = machine.load_program(assemble("restrict r1, r1, 0\nhalt r1"))
+  machine.start(entry, [:pointer(key), :pointer(other), :pointer(object)])
+  :halted(:pointer(disguised)) = machine.run(1000) else panic("the program returned no pointer")
+
+  for target in [disguised, object.restricted(0)] {
+    expect machine.revoke(target) fails :revoking_a_key
+    expect machine.register(2) == :pointer(other) and machine.register(3) == :pointer(object)
+  }
+
+  machine.revoke(object.restricted(1))
+  expect machine.register(2) == :pointer(other) and machine.register(3) == :number(16)
 }
 
 test "a client can't invoke a module that the host withdrew" {
