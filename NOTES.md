@@ -17,6 +17,7 @@
 11. After a copy, the destination holds exactly the bytes that the source held before, even if they overlap, and no other byte has changed.
 12. The pointers in a copied object work just as the original's do. Rule 4 outranks this for one that's only partly in the block, or that lands across two slots: its bytes arrive as ordinary data.
 13. However I slice a run, the same total of steps leaves the machine in the same state, up to its first halt or fault.
+14. No key, nor anything that's derived from one, lets the host revoke memory.
 
 ## Other rules
 - Nothing is allocated at address 0, so 0 can stand for null. Allocations are aligned to at least 8 bytes, and their memory is never allocated again, even after it's revoked.
@@ -29,7 +30,8 @@
 - `store64` of a pointer stores only its address. `load64` of a stored pointer gives all 64 of its bits, as a number.
 - A copy that writes only part of a stored pointer clears its validity even if no byte changes, as when a block is copied onto itself.
 - `padded_length` and `alignment_for` trap on a length that's negative, or larger than the address space.
-- A key that's restricted so that it can't seal is no longer a key. It's revoked, and the host can revoke through it, like any other pointer with those bounds.
+- A key that's restricted so that it can't seal is no longer a key. A revoke takes it back like any other pointer with those bounds.
+- The host's `revoke` refuses any sealed pointer as sealed, even a key or one with no permissions.
 - The demo's allocator frees an object only through the pointer that it gave out, or an exact copy. One that's sealed, has lost a permission or has another address traps, so lending such a pointer doesn't let the borrower free the object.
 - Freeing an object of 0 bytes in the demo traps. It has no memory to give back, and its pointer can't be revoked, or told from an empty part of another object.
 - If the host abandons a client in the middle of a call to the demo's allocator, that one object's memory may never be reused. The allocator still works.

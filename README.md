@@ -41,7 +41,7 @@ Use a `Machine` to run several modules together, to pause a program, or to look 
 | `new_key(count)` | Returns a key to `count` unused seals, or by default to one. There are 255 in all. |
 | `start(entry, arguments)` | Puts the arguments in r1 and up, and clears the other registers and any steps that are owed. |
 | `run(max_steps)` | Returns `:halted(value)`, `:faulted(fault)` or `:out_of_steps`. After the last, call it again to go on. |
-| `revoke(pointer)` | Revokes the pointer's whole bounds, between runs. It needs no permission, so it can withdraw a program, and it uses no steps. A sealed pointer or a key is refused. |
+| `revoke(pointer)` | Revokes the pointer's whole bounds, between runs. Any one permission to load, store or execute is enough, so it can withdraw a program, and it uses no steps. It refuses a sealed pointer, a key, and a pointer with no permissions, which may once have been a key. |
 | `register(n)`, `pc()`, `steps()` | Show the processor's state, and how many steps the last run used. Each instruction that finishes is one, but a `revoke` or a `copy_block` can be more. |
 | `steps_owed()` | Shows how many steps have to be paid before the next instruction. `run(machine.steps_owed() + 1)` runs exactly one. |
 | `load_bytes`, `store_bytes`, `load_slot`, `store_slot` | Reach memory through a pointer, with the same checks as a program. |
@@ -132,7 +132,7 @@ For every call of `Machine.run`:
 For the host:
 - An allocation can only load and store, and execute if that was asked for. A program's pointer can only execute, and a key can only seal. No two allocations or programs overlap, and no two keys share a seal.
 - Its loads and stores succeed just when a program's would, and a store changes only the bytes that it asked for.
-- `revoke` refuses just a sealed pointer or a key, and then changes nothing. Otherwise it does to the pointer's bounds just what the instruction does to its range, and leaves `pc()`, `steps()` and `steps_owed()` alone.
+- `revoke` refuses just a sealed pointer, a key or a pointer with no permissions, and then changes nothing. So nothing that's derived from a key lets it revoke memory. Otherwise it does to the pointer's bounds just what the instruction does to its range, and leaves `pc()`, `steps()` and `steps_owed()` alone.
 - `start` leaves nothing in the registers but the arguments, and no steps owed. If it's refused, it changes nothing.
 - `tether.run` passes the program only the pointer to its data, and keeps to `max_steps`.
 - Assembling any text, or showing any fault, can't panic.

@@ -16,7 +16,7 @@ pub type Cause =
   | different_seals
   | executable_object
   | revoking_whole_bounds
-  | revoking_a_key  // Only the host can cause this.
+  | revoking_a_key  // Or a pointer with no permissions. Only the host can cause this.
   | misaligned(Int)
   | no_such_memory(Int)  // Only a pointer that the host took from a larger machine can cause this.
   | illegal_instruction(u64)
@@ -36,7 +36,8 @@ pub Cause is Shown {
       :different_seals => "the code and the object have different seals"
       :executable_object => "a protected call's object can't be executable"
       :revoking_whole_bounds => "a pointer can't revoke the whole of its own bounds"
-      :revoking_a_key => "a key can't be revoked, since its bounds aren't memory"
+      :revoking_a_key =>
+        "the pointer has no permission to load, store or execute, so it can't revoke memory"
       :misaligned(address) => "{hex(address)} isn't a multiple of 8"
       :no_such_memory(address) => "the access at {hex(address)} goes past the end of memory"
       :illegal_instruction(word) => "0x{word.hex(16)} isn't an instruction"

@@ -165,13 +165,16 @@ pub fn Machine.run(edit self, max_steps: Size) -> Outcome {
   outcome
 }
 
-// Revokes every pointer in the machine whose bounds lie wholly inside this one's. It needs no
-// permission. Copies that the host keeps outside the machine still work.
+// Revokes every pointer in the machine whose bounds lie wholly inside this one's. Any permission to
+// load, store or execute is enough. Copies that the host keeps outside the machine still work.
 pub fn Machine.revoke(edit self, target: Pointer) fails Cause {
   spec start = target.bounds.base
   spec end = target.bounds.top
 
-  claim succeeds == (target.seal == 0 and not target.allows(:seal))
+  claim succeeds
+    == (target.seal == 0
+      and not target.allows(:seal)
+      and (target.allows(:load) or target.allows(:store) or target.allows(:execute)))
   claim if succeeds {
     @cpu.only_revoked(@ram, old @cpu, old @ram, start, end)
   } else {
@@ -187,7 +190,9 @@ pub fn Machine.revoke(edit self, target: Pointer) fails Cause {
   claim identical(self, Machine { ..old self, cpu: @cpu, ram: @ram })
 
   if target.is_sealed() { fail :sealed }
-  if target.allows(:seal) { fail :revoking_a_key }
+
+  // A pointer with no permissions may once have been a key.
+  if target.allows(:seal) or target.permissions == 0 { fail :revoking_a_key }
   @cpu.revoke(edit @ram, target.bounds)
 }
 

@@ -19,17 +19,17 @@ test "a paused program goes on without the allocation that the host revoked" {
   expect machine.allocate(8).bounds.base >= entry.bounds.top
 }
 
-test "the host revokes a pointer's whole bounds, whatever its address and permissions" {
+test "the host revokes a pointer's whole bounds, whatever its address, with any one permission" {
   var machine = Machine.new(64)
-  area = machine.allocate(16)
+  area = machine.allocate(16, is_executable: true)
   entry = machine.load_program(assemble("halt r2"))
   machine.start(entry, [:pointer(area.narrowed(1)), :pointer(entry)])
-  machine.revoke(area.offset_by(each(0, 8, 100)).restricted(each(0, 1, 3)))
+  machine.revoke(area.offset_by(each(0, 8, 100)).restricted(u8(each(1..8))))
   expect machine.register(1) == :number(area.address)
   expect machine.run(1) == :halted(:pointer(entry))
 }
 
-test "the host can't revoke a sealed pointer or a key" {
+test "the host can't revoke a sealed pointer, a key or a pointer with no permissions" {
   var machine = Machine.new(4096)
   area = machine.allocate(16)
   key = machine.new_key(127)  // As addresses, its seals would cover the area and the program.
@@ -40,12 +40,18 @@ test "the host can't revoke a sealed pointer or a key" {
   (target, cause) = each(
     (area.sealed_with(key), Cause.sealed),
     (key.sealed_with(key), Cause.sealed),
+    (area.restricted(0).sealed_with(key), Cause.sealed),
     (key, Cause.revoking_a_key),
+    (key.offset_by(7).narrowed(16).restricted(7), Cause.revoking_a_key),
+    (area.restricted(0), Cause.revoking_a_key),
   )
   expect machine.revoke(target) fails refusal and refusal == cause
   expect machine.load_slot(area, 0) == :pointer(area)
   expect machine.run(1) == :halted(:pointer(area))
 }
+
+expect "{Cause.revoking_a_key}"
+  == "the pointer has no permission to load, store or execute, so it can't revoke memory"
 
 test "a key that's lost its permission can't trick the host into revoking memory" {
   var machine = Machine.new(4096)
