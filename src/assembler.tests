@@ -41,3 +41,14 @@ test "a mistake is reported with its line" {
 test "any text is assembled or refused" (source: Text) {
   expect (assemble(source) catch _ { return }).size % 8 == 0
 }
+
+test "a comment ends with its line, whichever way that ends" {
+  ending = each("\n", "\r", "\r\n")
+  expect listing("set r1, 2 ; note{ending}set r1, 3{each("\n", "\r", "\r\n")}halt r1")
+    == ["set r1, 2", "set r1, 3", "halt r1"]
+}
+
+test "a line's number counts each kind of ending once" {
+  expect assemble("; title\r\nhalt r0\roops") fails AssemblyError { line_number: 3, .. }
+  expect assemble("\n\r\r\n\roops") fails AssemblyError { line_number: 5, .. }
+}
