@@ -52,3 +52,34 @@ test "a line's number counts each kind of ending once" {
   expect assemble("; title\r\nhalt r0\roops") fails AssemblyError { line_number: 3, .. }
   expect assemble("\n\r\r\n\roops") fails AssemblyError { line_number: 5, .. }
 }
+
+table Line  | text: Str {
+  blank     | ""
+  comment   | "; note"
+  plain     | "halt r1"
+  commented | "set r1, 2 ; note"
+  label     | "again:"
+  jump      | "jump again"
+  mistake   | "oops"
+}
+
+table Ending | text: Str {
+  lf         | "\n"
+  cr         | "\r"
+  cr_lf      | "\r\n"
+}
+
+fn report(source: Str) -> Text {
+  listing(source).join("\n") catch error { "{error}" }
+}
+
+test "a program assembles the same, whichever line endings it has" (lines: [(Line, Ending)]) {
+  var mixed = "", plain = ""
+  for (line, ending) in lines {
+    // A blank line's LF would join the CR before it, so a space keeps them apart.
+    if mixed.ends_with("\r") and line == :blank and ending == :lf { mixed.add(" ") }
+    mixed.add("{line.text}{ending.text}")
+    plain.add("{line.text}\n")
+    expect report(mixed) == report(plain)
+  }
+}
