@@ -18,6 +18,7 @@
 12. The pointers in a copied object work just as the original's do. Rule 4 outranks this for one that's only partly in the block, or that lands across two slots: its bytes arrive as ordinary data.
 13. However I slice a run, the same total of steps leaves the machine in the same state, up to its first halt or fault.
 14. No key, nor anything that's derived from one, lets the host revoke memory.
+15. A program assembles the same, whichever line endings it has.
 
 ## Other rules
 - Nothing is allocated at address 0, so 0 can stand for null. Allocations are aligned to at least 8 bytes, and their memory is never allocated again, even after it's revoked.

@@ -74,7 +74,7 @@ A copy traps unless its source is an unsealed pointer that may load every byte, 
 ## Instructions
 The registers r0 to r31 each hold a 64-bit number or a pointer, and r0 is always 0. Wherever a number is needed, a pointer counts as its address. Numbers wrap, and are little-endian in memory.
 
-An instruction is 8 aligned bytes: the opcode, the registers `x`, `y` and `z`, and a signed 32-bit immediate. The operand `n` is `z` plus the immediate. In assembly it's written `5`, `0x1f`, `r2`, `r2 + 5`, `r2 - 5`, or a label, which stands for its distance in bytes. `name:` defines a label, and `;` starts a comment. A compiler can use `Instruction.encode` instead.
+An instruction is 8 aligned bytes: the opcode, the registers `x`, `y` and `z`, and a signed 32-bit immediate. The operand `n` is `z` plus the immediate. In assembly it's written `5`, `0x1f`, `r2`, `r2 + 5`, `r2 - 5`, or a label, which stands for its distance in bytes. `name:` defines a label, and `;` starts a comment. A line ends at a line feed, a carriage return, or a carriage return and then a line feed. A compiler can use `Instruction.encode` instead.
 
 | Opcodes, in hex | Instructions | Effect |
 |-|-|-|
@@ -148,6 +148,6 @@ The proofs are about one call at a time, so they don't say that a module of your
   - the exact ends of the window that an address may move in
   - that a valid instruction succeeds, unless it's a load, a store, `copy_block`, `revoke` or one of the five that derive a pointer
   - which cause a refused instruction has, and so that a copy's source is blamed first.
-- Examples test the assembler's output, that `load_program` copies the program, and that an allocation which fits succeeds and is all zeros. Scripts in test/ use both ends of the largest machine, revoke and copy on it in one run and in slices, and check that the compiler stops a host from building or changing a pointer.
+- Random programs test that line endings make no difference to the assembler. Examples test its output, that `load_program` copies the program, and that an allocation which fits succeeds and is all zeros. Scripts in test/ use both ends of the largest machine, revoke and copy on it in one run and in slices, and check that the compiler stops a host from building or changing a pointer.
 - The demo's allocator is only tested, by examples, by random series of requests and frees, and by stopping a client partway through its calls.
 - An argument's range is checked as you call, unless the compiler proves it. So passing `start` more than 31 arguments panics.

@@ -37,8 +37,11 @@ type Statement { line_number: Int, text: Str }
 type Labels = Map<Text, Size>
 
 pub fn assemble(source: Str) -> List<u8> fails AssemblyError {
+  // A line ends at LF, CR or CR LF, but `lines` doesn't split at a lone CR.
+  with_line_feeds = source.replace("\r\n", "\n").replace("\r", "\n")
+
   var statements = List<Statement>(), labels: Labels = Map()
-  for index, line in source.lines() {
+  for index, line in with_line_feeds.lines() {
     line_number = index + 1
     (label, text) = split_line(line)
     if label is some(name) {
