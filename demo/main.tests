@@ -261,3 +261,62 @@ test "in any series of requests and frees, live objects stay apart and intact" (
     expect runtime.machine.load_bytes(object, 0, object.bounds.length()).all(byte => byte == 0xff)
   }
 }
+
+// A client gets an object, keeps it in r6, and lends the r3 that `loan` makes of it to a second
+// program. That runs `attack`, calls `free` and returns, and then the owner loads from its object.
+fn Runtime.lend(edit self, size: Size, loan: Str, attack: Str = "") -> Outcome {
+  borrower = @machine.load_program(assemble("{attack}\ninvoke r30, r4, r2\njump_to r20"))
+  owner = """
+    move r5, r3
+    set r3, {size}
+    invoke r30, r1, r2
+    move r6, r3
+    {loan}
+    call_to r20, r5
+    load64 r7, r6, 0
+    halt r7
+    """
+  @run([owner], :pointer(borrower))
+}
+
+test "a borrower can't free an object that it may only load, only store, or reach part of" {
+  var runtime = Runtime.new()
+  loan = each("restrict r3, r3, 1", "restrict r3, r3, 2", "narrow_exact r3, r3, 8")
+  expect runtime.lend(16, loan) is :faulted(trap) and runtime.sealed_free.bounds.covers(trap.pc, 8)
+  expect runtime.run(["load64 r7, r3, 0", "halt r7"], runtime.machine.register(6))
+    == :halted(:number(0))
+}
+
+test "a borrower can free an object by moving its loan, or through a pointer that's stored there" {
+  var runtime = Runtime.new()
+  (size, loan, attack) = each(
+    (16, "offset r3, r3, 8", "offset r3, r3, -8"),
+    (2048, "offset r3, r3, 8\nnarrow r3, r3, 2040", "offset r3, r3, -8"),
+    (16, "store_slot r3, r3, 0\nnarrow_exact r3, r3, 8\nrestrict r3, r3, 1", "load_slot r3, r3, 0"),
+  )
+  outcome = runtime.lend(size, loan, attack)
+  owners_load = runtime.machine.register(20).as_number()
+  expect outcome == :faulted(Fault { pc: owners_load, cause: :not_a_pointer })
+}
+
+test "a loan frees its object just if it's unsealed, may load and store, and is whole" (seed: u64) {
+  var runtime = Runtime.new(), rng = random.new(seed)
+  object = runtime.object(1 + rng.below(1 << rng.below(13)))
+  length = object.bounds.length()
+
+  // A loan is often nearly whole, so that rounding may widen it.
+  start = rng.below(min(length, 1 << rng.below(6)))
+  end = length - rng.below(min(length - start, 1 << rng.below(6)))
+  part = object.offset_by(start).narrowed(end - start)
+  var loan = part.offset_by(rng.below(64) - 32).restricted(u8(min(rng.below(8), 3)))
+  if rng.below(8) == 0 { loan = loan.sealed_with(runtime.machine.new_key()) }
+
+  to_base = "get_base r5, r3\nsub r5, r5, r3\noffset r3, r3, r5"
+  outcome = runtime.run([to_base, "invoke r30, r4, r2", "halt r0"], :pointer(loan))
+  may_free = not loan.is_sealed()
+    and loan.allows(:load)
+    and loan.allows(:store)
+    and loan.bounds == object.bounds
+  expect (outcome is :halted(_)) == may_free
+  expect runtime.frees(:pointer(object)) == not may_free
+}
