@@ -33,6 +33,6 @@
 - `padded_length` and `alignment_for` trap on a length that's negative, or larger than the address space.
 - A key that's restricted so that it can't seal is no longer a key. A revoke takes it back like any other pointer with those bounds.
 - The host's `revoke` refuses any sealed pointer as sealed, even a key or one with no permissions.
-- The demo's allocator frees an object only through the pointer that it gave out, or an exact copy. One that's sealed, has lost a permission or has another address traps, so lending such a pointer doesn't let the borrower free the object.
+- In the demo, whoever holds an unsealed pointer that may load and store, and whose bounds are the whole object, can free it, whatever its address. `free` itself traps until the pointer is moved back to its base.
 - Freeing an object of 0 bytes in the demo traps. It has no memory to give back, and its pointer can't be revoked, or told from an empty part of another object.
 - If the host abandons a client in the middle of a call to the demo's allocator, that one object's memory may never be reused. The allocator still works.

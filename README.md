@@ -71,6 +71,12 @@ A program can revoke only through an unsealed pointer that may store, and only a
 
 A copy traps unless its source is an unsealed pointer that may load every byte, and its destination is one that may store them. If both are at fault, the cause is the source's. A negative length is out of bounds, and a copy of 0 bytes makes the same checks and changes nothing. A copy uses one step, plus one for each whole 64 bytes of its length.
 
+## Allocators
+**Whoever holds an unsealed pointer that may load and store, and whose bounds are the whole object, can free it** in the demo, whatever its address. A borrower can move a pointer back, and it then can't be told from the original. To lend an object safely:
+- Drop the permission to load or to store with `restrict`, or lend only a part with `narrow_exact`. Don't use `narrow`, since rounding can widen a part to the whole, as it does the last 2,040 of 2,048 bytes.
+- Leave no pointer to the whole object in what the borrower may read, and none that leads to one. It can load any pointer that's stored there, with that pointer's own permissions.
+- Leave none in a register either, unless it's sealed with a key that the borrower doesn't have. A call clears no registers.
+
 ## Instructions
 The registers r0 to r31 each hold a 64-bit number or a pointer, and r0 is always 0. Wherever a number is needed, a pointer counts as its address. Numbers wrap, and are little-endian in memory.
 
@@ -149,5 +155,5 @@ The proofs are about one call at a time, so they don't say that a module of your
   - that a valid instruction succeeds, unless it's a load, a store, `copy_block`, `revoke` or one of the five that derive a pointer
   - which cause a refused instruction has, and so that a copy's source is blamed first.
 - Random programs test that line endings make no difference to the assembler. Examples test its output, that `load_program` copies the program, and that an allocation which fits succeeds and is all zeros. Scripts in test/ use both ends of the largest machine, revoke and copy on it in one run and in slices, and check that the compiler stops a host from building or changing a pointer.
-- The demo's allocator is only tested, by examples, by random series of requests and frees, and by stopping a client partway through its calls.
+- The demo's allocator is only tested, by examples, by random series of requests and frees, by random loans, and by stopping a client partway through its calls.
 - An argument's range is checked as you call, unless the compiler proves it. So passing `start` more than 31 arguments panics.

@@ -160,7 +160,7 @@ test "a stale pointer or half an object traps, and the allocator goes on working
   expect runtime.frees(:pointer(live))
 }
 
-test "only the pointer that the allocator gave out frees an object" {
+test "free refuses any pointer that differs from the one that the allocator gave out" {
   var runtime = Runtime.new()
   empty = runtime.object(0)
   live = runtime.object(16)
