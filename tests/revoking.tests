@@ -1,4 +1,4 @@
-import tether { Bounds, Cause, Fault, Instruction, Machine, Overreach, assemble }
+import tether { Bounds, Cause, Fault, Instruction, Machine, Overreach, Value, assemble }
 import ./trial { Trial }
 
 test "revoke assembles and shows like the other instructions" {
@@ -66,6 +66,20 @@ test "a rounded pointer is revoked by its rounded bounds, and an empty range rev
   _ = trial.start(["narrow r2, r1, 1001", "revoke r1, {length}", "get_tag r3, r2", "halt r3"])
   expect trial.machine.run(1000) == :halted(:number(tag))
   expect trial.machine.steps() == 68
+}
+
+test "a pointer that's stored in a revoked range and reaches outside it loads until it's wiped" {
+  var trial = Trial.new()
+  (wipe, loaded) = each(("", Value.pointer(trial.area)), ("store64 r0, r1, 0", Value.number(0)))
+  _ = trial.start([
+    "store_slot r1, r1, 0",
+    "revoke r1, 16",
+    wipe,
+    "narrow_exact r2, r1, 16",
+    "load_slot r3, r2, 0",
+    "halt r3",
+  ])
+  expect trial.machine.run(1000) == :halted(loaded)
 }
 
 test "a revoke that traps revokes nothing, and uses no steps" {
