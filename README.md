@@ -72,6 +72,8 @@ A program can revoke only through an unsealed pointer that may store, and only a
 A copy traps unless its source is an unsealed pointer that may load every byte, and its destination is one that may store them. If both are at fault, the cause is the source's. A negative length is out of bounds, and a copy of 0 bytes makes the same checks and changes nothing. A copy uses one step, plus one for each whole 64 bytes of its length.
 
 ## Allocators
+**Wipe memory after you revoke it, and before you reuse it.** Revoking takes back the pointers *to* a range, and not those that are stored *in* it. One that reaches outside the range still loads, so the next owner could get another object, or the allocator's whole heap. Storing zeros over all of the object, with its padding, clears those pointers and the last owner's data. The demo does that.
+
 **Whoever holds an unsealed pointer that may load and store, and whose bounds are the whole object, can free it** in the demo, whatever its address. A borrower can move a pointer back, and it then can't be told from the original. To lend an object safely:
 - Drop the permission to load or to store with `restrict`, or lend only a part with `narrow_exact`. Don't use `narrow`, since rounding can widen a part to the whole, as it does the last 2,040 of 2,048 bytes.
 - Leave no pointer to the whole object in what the borrower may read, and none that leads to one. It can load any pointer that's stored there, with that pointer's own permissions.
