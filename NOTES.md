@@ -1,8 +1,5 @@
 # Notes
 
-## Open question
-- Should `copy_block` trap when it can't bring a pointer along? The ticket says that a block's pointers come along, and also that neither address has to be a multiple of 8. But a pointer that moves by a distance that isn't a multiple of 8 lands across two slots, and tagging either would forge a pointer (rule 4). The ticket lists no trap for this, so today the copy succeeds, and that pointer arrives as ordinary data. Trapping as misaligned would show the loss sooner, but would also refuse to copy a buffer of bytes that still has an old pointer in it.
-
 ## Rules that must always hold
 1. My program can't read, write or run a byte outside the range of the pointer that it uses.
 2. A derived pointer never reaches beyond its parent's range, even after rounding, and never gains a permission.
