@@ -133,7 +133,7 @@ For every instruction:
 For every call of `Machine.run`:
 - It pays the steps that are owed, then runs the program's instructions one after another, and does nothing else. A fault names the first one that failed.
 - No pointer ends up with a permission at an address, unless some pointer in the machine already had it there. That counts sealed pointers, and those that the running program can't reach.
-- It counts one step for each instruction that finishes, and the extra ones for each `revoke` or `copy_block`, and stops when the count reaches `max_steps`. A last `revoke` or `copy_block` finishes even if it costs more than is left, and the rest is owed. So even `run(1)` can take seconds on a large machine, but no other instruction runs until that's paid for.
+- It counts one step for each instruction that finishes, and the extra ones for each `revoke` or `copy_block`, and stops when the count reaches `max_steps`. A last `revoke` or `copy_block` finishes even if it costs more than is left, and the rest is owed. So even `run(1)` can take seconds on a large machine, but the program goes no further until that's paid for.
 - However a run is sliced, the same total of steps gives the same outcome, counts as many steps and leaves the machine in the same state, up to its first halt or fault.
 - It doesn't allocate, and can't panic.
 
@@ -147,7 +147,7 @@ For the host:
 
 The rules about an instruction start from its decoded form. That every valid instruction's bytes decode, and to the right opcode, is only tested.
 
-The proofs are about one call at a time, so they don't say that a module of yours keeps its secrets. They don't cover timing, or the host's running out of memory. The processor's claims are on `step` and `run` in src/processor.stet, and their terms are in src/processor_rules.stet. The one about slices is in src/machine_rules.stet.
+Apart from the one about slices, the proofs are about one call at a time, so they don't say that a module of yours keeps its secrets. They don't cover timing, or the host's running out of memory. The processor's claims are on `step` and `run` in src/processor.stet, and their terms are in src/processor_rules.stet. The one about slices is in src/machine_rules.stet.
 
 ## What's only tested or checked
 - These are tested, by examples and by running random programs beside the plain model in tests/, with pointers of every size:
