@@ -22,6 +22,20 @@ test "zeroed bytes aren't a program" {
   expect run([0; 8], 0, 9) == :faulted(Fault { pc: 8, cause: :illegal_instruction(0) })
 }
 
+test "an instruction ignores the fields that it doesn't use, unless one names no register" {
+  var machine = Machine.new(4096)
+  area = Value.pointer(machine.allocate(2048))
+  machine.start(machine.load_program([1, 1, 5, 31, 255, 255, 255, 255]), [area])
+  expect machine.run(1000) == :halted(area)
+  expect machine.steps() == 1
+
+  illegal = machine.load_program([1, 1, 5, 32, 255, 255, 255, 255])
+  machine.start(illegal, [area])
+  expect machine.run(1000)
+    == :faulted(Fault { pc: illegal.address, cause: :illegal_instruction(0xffff_ffff_2005_0101) })
+  expect machine.steps() == 0
+}
+
 test "more data than a machine can hold is refused" {
   expect run(assemble("halt r0"), max_memory_size, 9) fails OutOfMemory { .. }
 }

@@ -204,6 +204,17 @@ test "any request of the same padded size reuses an object, even one that fills 
   expect runtime.is_blank(object)
 }
 
+test "freed memory serves no other size, even if the heap is otherwise full" {
+  var runtime = Runtime.new()
+  request: [Str] = ["invoke r30, r1, r2", "halt r3"]
+  :halted(whole) = runtime.run(request, :number(4096), 5000) else panic("a new heap had no room")
+  expect runtime.run(["invoke r30, r4, r2", "halt r0"], whole, 5000) == :halted(:number(0))
+  expect runtime.run(request, :number(16), 5000) is :faulted(trap)
+    and trap.cause is :out_of_bounds(_)
+    and runtime.sealed_allocate.bounds.covers(trap.pc, 8)
+  expect runtime.run(request, :number(4096), 5000) == :halted(whole)
+}
+
 test "neither call leaves the client a pointer of the allocator's" {
   var runtime = Runtime.new()
   calls = ["invoke r30, r1, r2", "invoke r30, r4, r2", "set r3, 16\ninvoke r30, r1, r2"]

@@ -1,5 +1,6 @@
-import tether { Machine, assemble }
+import tether { Bounds, Fault, Machine, Permission, assemble }
 import ./programs { run_lines, summary }
+import ./trial { Trial }
 
 test "a recursive function keeps its return pointers on a stack" {
   factorial = """
@@ -39,6 +40,28 @@ test "a bad target traps at the jump" {
     ("point_to r2, 16", "out of bounds: 8 bytes at 0x18, outside 0x8..0x18"),
   )
   expect run_lines([target, each("jump_to r2", "call_to r3, r2")]) == "fault at 0x10: {message}"
+}
+
+test "a branch checks its target only if it's taken" {
+  var trial = Trial.new()
+  _ = trial.start(["bne r0, r0, 4", "halt r0"])
+  expect trial.machine.run(1000) == :halted(:number(0))
+  expect trial.machine.steps() == 2
+
+  start = trial.start(["beq r0, r0, 4", "halt r0"])
+  expect trial.machine.run(1000) == :faulted(Fault { pc: start, cause: :misaligned(start + 4) })
+  expect trial.machine.steps() == 0
+}
+
+test "a callee can move its return pointer, which is unsealed and has the caller's bounds" {
+  var trial = Trial.new()
+  key = trial.machine.new_key()
+  callee = trial.machine.load_program(assemble("offset r30, r30, 8\njump_to r30"))
+  start = trial.start(["call_to r30, r3", "halt r0", "halt r30"], [key, callee])
+  :halted(:pointer(link)) = trial.machine.run(1000) else panic("the caller returned no pointer")
+  expect trial.machine.steps() == 4 and trial.machine.pc() == start + 16
+  expect link.address == start + 16 and link.bounds == Bounds { base: start, top: start + 24 }
+  expect not link.is_sealed() and link.permissions == Permission.execute.mask
 }
 
 test "code that's entered through a narrow pointer can't branch out of it" {

@@ -1,4 +1,6 @@
+import tether { Bounds, Cause, Fault }
 import ./programs { run_lines }
+import ./trial { Trial }
 
 test "the last bytes of an object can be used, and one more traps" {
   (bits, size, loaded) = each((8, 1, 0xfe), (16, 2, 0xfffe), (32, 4, 0xffff_fffe), (64, 8, -2))
@@ -35,6 +37,26 @@ test "narrow rounds where narrow_exact traps" {
     == "pointer to 0x1000..0x1104"
   expect run_lines(["offset r1, r1, 1", "narrow_exact r1, r1, 0x100"])
     == "fault at 0x10: the bounds 0x1001..0x1101 can't be represented exactly"
+}
+
+test "narrow can round down over a header, and narrow_exact traps instead" {
+  var trial = Trial.new()
+  opcode = each("narrow", "narrow_exact")
+  start = trial.start([
+    "set r3, 77",
+    "store64 r3, r1, 0",
+    "offset r4, r1, 8",
+    "{opcode} r4, r4, 1024",
+    "load64 r5, r4, -8",
+    "halt r5",
+  ])
+  if opcode == "narrow" {
+    expect trial.machine.run(1000) == :halted(:number(77))
+    expect trial.machine.register(4) == :pointer(trial.part(32, 1072).offset_by(8))
+  } else {
+    cause = Cause.inexact_bounds(Bounds { base: 40, top: 1064 })
+    expect trial.machine.run(1000) == :faulted(Fault { pc: start + 24, cause })
+  }
 }
 
 test "a narrowed pointer can't be widened again" {

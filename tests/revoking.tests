@@ -68,6 +68,54 @@ test "a rounded pointer is revoked by its rounded bounds, and an empty range rev
   expect trial.machine.steps() == 68
 }
 
+test "a sealed handle outlives its object if its length is 0, and not if it's 1" {
+  var trial = Trial.new()
+  key = trial.machine.new_key()
+  method = trial.machine.load_program(assemble("halt r31")).sealed_with(key)
+  length = each(0, 1)
+  start = trial.start(
+    ["narrow_exact r4, r1, {length}", "seal r4, r4, r2", "revoke r1, 16", "invoke r30, r3, r4"],
+    [key, method],
+  )
+  if length == 0 {
+    expect trial.machine.run(1000) == :halted(:pointer(trial.part(32, 32)))
+    expect trial.machine.steps() == 69
+  } else {
+    expect trial.machine.run(1000) == :faulted(Fault { pc: start + 24, cause: :not_a_pointer })
+    expect trial.machine.steps() == 67
+  }
+}
+
+test "a borrower can revoke a sealed pointer to part of its loan, stored out of its reach" {
+  var trial = Trial.new()
+  key = trial.machine.new_key()
+  _ = trial.start(
+    [
+      "narrow_exact r3, r1, 8",
+      "seal r3, r3, r2",
+      "store_slot r3, r1, 64",
+      "narrow_exact r4, r1, 16",
+      "revoke r4, 8",
+      "load_slot r5, r1, 64",
+      "get_tag r5, r5",
+      "halt r5",
+    ],
+    [key],
+  )
+  expect trial.machine.run(1000) == :halted(:number(0))
+  expect trial.machine.steps() == 72
+  expect trial.machine.register(4) == :pointer(trial.part(32, 48))
+}
+
+test "a key that can no longer seal is revoked like any other pointer" {
+  var trial = Trial.new()
+  key = trial.machine.new_key(127).offset_by(39).narrowed_exactly(1)
+  _ = trial.start(["restrict r3, r2, 0", "revoke r1, 16", "halt r0"], [key])
+  expect trial.machine.run(1000) == :halted(:number(0))
+  expect trial.machine.register(2) == :pointer(key)
+  expect trial.machine.register(3) == :number(40)
+}
+
 test "a pointer that's stored in a revoked range and reaches outside it loads until it's wiped" {
   var trial = Trial.new()
   (wipe, loaded) = each(("", Value.pointer(trial.area)), ("store64 r0, r1, 0", Value.number(0)))
