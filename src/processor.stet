@@ -120,117 +120,10 @@ fn Processor.run_until_costly(edit self, edit memory: Memory, max_steps: Size) -
 // A costly instruction goes on to an address too, but uses this many extra steps.
 type Next = go_to(Address) | costly(Address, Length) | halt(Register)
 
-inline fn Processor.step(edit self, edit memory: Memory) -> Next fails Cause {
-  spec was = old self
-  spec current = was.current(old memory)
-
-  claim if fails { identical(self, old self) and identical(memory, old memory) }
-  claim @steps_owed == old @steps_owed
-
-  // Nothing runs without the right to, and a jump to where there's none faults at the jump.
-  claim if succeeds { current is not none }
-  claim if was.is_code_revoked { fails Cause.not_a_pointer }
-  claim if succeeds and result is :go_to(pc) {
-    @code.may(:execute, pc, 8) or (pc == was.pc + 8 and @code == was.code)
-  }
-
-  // A `revoke` succeeds just when the pointer that it names allows it, and that pointer survives.
-  spec is_revoke = current is some(instruction) and instruction.opcode == :revoke
-
-  claim if current is some(instruction) and instruction.opcode == :revoke {
-    spec named = was.registers.get(instruction.y)
-    spec length = was.operand(instruction)
-    succeeds == (named is :pointer(authority) and authority.may_revoke(length))
-      and if succeeds {
-        result == :costly(was.pc + 8, memory.bytes.size / 64)
-          and @only_revoked(memory, was, old memory, named.as_number(), named.as_number() + length)
-          and not @holds_any_in(memory, named.as_number(), named.as_number() + length)
-          and @registers.get(instruction.y) == named
-      }
-  }
-
-  // A copy succeeds just when y may load the whole block, and x may store it.
-  claim if current is some(instruction) and instruction.opcode == :copy_block {
-    spec size = was.operand(instruction)
-    succeeds == was.may_copy(old memory, instruction.x, instruction.y, size)
-      and if succeeds { result == :costly(was.pc + 8, size / 64) }
-  }
-
-  claim if succeeds {
-    (result is :costly(_, _)) == (is_revoke or current?.opcode == :copy_block)
-  }
-
-  // A load or a store succeeds just when the pointer that it names allows it.
-  claim if current is some(instruction) and was.access_by(instruction) is some(access) {
-    succeeds == was.may_access(old memory, instruction.y, access)
-  }
-
-  claim if succeeds and current is some(instruction) and not is_revoke {
-    was.explains_memory(instruction, old memory, memory)
-  }
-
-  // A register that it writes keeps no pointer from before: any that it holds comes from the one
-  // that the instruction names. The other registers stay as they were.
-  claim if succeeds and current is some(instruction) and not is_revoke {
-    every register in 0..register_count {
-      if not writes_to(instruction, u8(register)) {
-        @registers.get(u8(register)) == was.registers.get(u8(register))
-      } else if @registers.get(u8(register)) is :pointer(held) {
-        was.explains_pointer(instruction, old memory, u8(register), held)
-      }
-    }
-  }
-
-  // A copy is exact, tag and all.
-  claim if succeeds and current is some(instruction) and instruction.x != 0 {
-    if was.copied_by(instruction, old memory) is some(original) {
-      @registers.get(instruction.x) == original
-    }
-  }
-
-  claim if succeeds and current is some(instruction) and not is_revoke {
-    was.explains_code(instruction, @code)
-  }
-
-  // `invoke` needs a matching pair, and opens just that.
-  claim if succeeds and current is some(instruction) and instruction.opcode == :invoke {
-    was.registers.get(instruction.y) is :pointer(entry)
-      and was.registers.get(instruction.z) is :pointer(object)
-      and entry.seal != 0
-      and entry.seal == object.seal
-      and not object.allows(:execute)
-      and result == :go_to(entry.address)
-      and @registers.get(31) is :pointer(opened)
-      and was.is_opened(instruction.z, opened)
-  }
-
-  // An instruction that derives a pointer has just the outcome that src/pointer.stet proves.
-  claim if current is some(instruction)
-      and instruction.opcode is :offset | :narrow | :narrow_exact | :restrict | :seal {
-    if was.derived_by(instruction) returns child {
-      succeeds and (instruction.x == 0 or @registers.get(instruction.x) == :pointer(child))
-    } else {
-      fails
-    }
-  }
-
-  // No instruction creates a right, and only `invoke` frees one from under a seal.
-  spec is_invoke =
-    (old memory).bytes.le64(old @pc) is some(word) and Instruction.decode(word)?.opcode == :invoke
-
-  claim every right: Right {
-    if (old self).lacks(old memory, right) and (right.counts_sealed or not is_invoke) {
-      @lacks(memory, right)
-    }
-  }
-
-  // Whatever the instruction is, it only changes bytes that some register had the right to.
-  claim memory.bytes.size == old memory.bytes.size
-  claim every at in 0..memory.bytes.size {
-    if memory.bytes[at] != (old memory).bytes[at] { (old @registers).may_store_at(at) }
-  }
-
-  Instruction { opcode, x, y, z, immediate } = @fetch(memory)
+// What each instruction does. The claims about them all are on `step`, below.
+inline fn Processor.execute(edit self, edit memory: Memory, instruction: Instruction) -> Next
+    fails Cause {
+  Instruction { opcode, x, y, z, immediate } = instruction
   n = @number(z) +% Int(immediate)
 
   match opcode {
@@ -311,6 +204,72 @@ inline fn Processor.step(edit self, edit memory: Memory) -> Next fails Cause {
   }
 
   :go_to(@pc + instruction_size)
+}
+
+// Runs the instruction at `pc`, and leaves it to the caller to move on.
+inline fn Processor.step(edit self, edit memory: Memory) -> Next fails Cause {
+  spec was = old self
+  spec current = was.current(old memory)
+
+  // 1. What holds of any step. None creates a right, and only `invoke` frees one from under a seal.
+  claim if fails { identical(self, old self) and identical(memory, old memory) }
+  claim @steps_owed == old @steps_owed and memory.bytes.size == old memory.bytes.size
+  claim every right: Right {
+    if was.lacks(old memory, right) and (right.counts_sealed or current?.opcode != :invoke) {
+      @lacks(memory, right)
+    }
+  }
+
+  // 2. When it succeeds. Nothing runs without the right to, and an instruction that reaches memory
+  // succeeds just when the pointers that it names allow it.
+  claim if succeeds { current is not none }
+  claim if was.is_code_revoked { fails Cause.not_a_pointer }
+  claim if current is some(instruction) and was.verdict_on(instruction, old memory) is some(may) {
+    succeeds == may
+  }
+
+  // 3. What it changes. A `revoke` has its own rule, since it alone takes pointers from registers,
+  // slots and running code that it doesn't name.
+  claim if succeeds and current is some(instruction) {
+    if instruction.opcode == :revoke {
+      was.explains_revoke(instruction, old memory, self, memory)
+    } else {
+      was.explains_memory(instruction, old memory, memory)
+        and was.explains_registers(instruction, old memory, @registers)
+        and was.explains_code(instruction, @code)
+    }
+  }
+
+  // 4. What comes next. A jump to where there's no right to run faults at the jump, and only a
+  // `revoke` or a `copy_block` uses extra steps.
+  claim if succeeds and result is :go_to(pc) {
+    @code.may(:execute, pc, 8) or (pc == was.pc + 8 and @code == was.code)
+  }
+
+  claim if succeeds and current is some(instruction) {
+    match instruction.opcode {
+      :revoke => result == :costly(was.pc + 8, memory.bytes.size / 64)
+      :copy_block => result == :costly(was.pc + 8, was.operand(instruction) / 64)
+      else => result is not :costly(_, _)
+    }
+  }
+
+  // 5. The instructions that open or derive a pointer. `invoke` needs a matching pair, and the
+  // others have just the outcome that src/pointer.stet proves.
+  claim if succeeds and current is some(instruction) and instruction.opcode == :invoke {
+    was.explains_invoke(instruction, @registers, result)
+  }
+
+  claim if current is some(instruction)
+      and instruction.opcode is :offset | :narrow | :narrow_exact | :restrict | :seal {
+    if was.derived_by(instruction) returns child {
+      succeeds and (instruction.x == 0 or @registers.get(instruction.x) == :pointer(child))
+    } else {
+      fails
+    }
+  }
+
+  @execute(edit memory, @fetch(memory))
 }
 
 // Takes back the pointers to bytes in the range, from every place that can hold one.

@@ -53,6 +53,33 @@ spec fn Processor.may_copy(self, memory: Memory, to: Register, from: Register, s
     and memory.permits(destination, :store, destination.address, size)
 }
 
+// Whether the pointers that it names allow a load, a store, a copy or a revoke. It's none for any
+// other instruction.
+spec fn Processor.verdict_on(self, instruction: Instruction, memory: Memory) -> Bool? {
+  Instruction { opcode, x, y, .. } = instruction
+  match opcode {
+    :revoke =>
+      @registers.get(y) is :pointer(authority) and authority.may_revoke(@operand(instruction))
+    :copy_block => @may_copy(memory, x, y, @operand(instruction))
+    else => @may_access(memory, y, try @access_by(instruction))
+  }
+}
+
+// A `revoke` takes back just the pointers in its range, and the one that it names survives.
+spec fn Processor.explains_revoke(
+  self,
+  instruction: Instruction,
+  memory: Memory,
+  later: Processor,
+  later_memory: Memory,
+) -> Bool {
+  named = @registers.get(instruction.y)
+  (start, end) = (named.as_number(), named.as_number() + @operand(instruction))
+  later.only_revoked(later_memory, self, memory, start, end)
+    and not later.holds_any_in(later_memory, start, end)
+    and later.registers.get(instruction.y) == named
+}
+
 // Only a store or a copy changes memory, and just where it asked to. A store writes x, and a number
 // leaves no tag.
 spec fn Processor.explains_memory(
@@ -82,6 +109,26 @@ spec fn Processor.explains_memory(
   } else {
     identical(after, before)
   }
+}
+
+// A register that's written keeps no pointer from before: any that it holds comes from the one that
+// the instruction names, and a copy is exact, tag and all. The other registers stay as they were.
+spec fn Processor.explains_registers(
+  self,
+  instruction: Instruction,
+  memory: Memory,
+  after: Registers,
+) -> Bool {
+  (every register in 0..register_count {
+    if not writes_to(instruction, u8(register)) {
+      after.get(u8(register)) == @registers.get(u8(register))
+    } else if after.get(u8(register)) is :pointer(held) {
+      @explains_pointer(instruction, memory, u8(register), held)
+    }
+  })
+    and if instruction.x != 0 and @copied_by(instruction, memory) is some(original) {
+      after.get(instruction.x) == original
+    }
 }
 
 // Whether the instruction puts a result in this register.
@@ -133,6 +180,23 @@ spec fn Processor.explains_code(self, instruction: Instruction, code: Pointer) -
     :invoke => @is_opened(instruction.y, code)
     else => code == @code
   }
+}
+
+// `invoke` opens a pair that has the same seal and no executable object, and goes to its entry.
+spec fn Processor.explains_invoke(
+  self,
+  instruction: Instruction,
+  after: Registers,
+  next: Next,
+) -> Bool {
+  @registers.get(instruction.y) is :pointer(entry)
+    and @registers.get(instruction.z) is :pointer(object)
+    and entry.seal != 0
+    and entry.seal == object.seal
+    and not object.allows(:execute)
+    and next == :go_to(entry.address)
+    and after.get(31) is :pointer(opened)
+    and @is_opened(instruction.z, opened)
 }
 
 // Whether `opened` is this register's pointer, with no seal.

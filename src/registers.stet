@@ -73,15 +73,6 @@ internal proof fn revoking_has_one_result(
   claim identical(first, second)
 }
 
-internal spec fn Registers.may_store_at(self, address: Int) -> Bool {
-  any register in 0..register_count {
-    @pointers[register] is some(held)
-      and held.seal == 0
-      and held.allows(:store)
-      and held.bounds.base <= address < held.bounds.top
-  }
-}
-
 internal spec fn Registers.lack(self, right: Right) -> Bool {
   every register in 0..register_count {
     not (@pointers[register] is some(held) and held.grants(right))
