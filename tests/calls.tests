@@ -1,6 +1,5 @@
-import tether { Bounds, Fault, Machine, Permission, assemble }
-import ./programs { run_lines, summary }
-import ./trial { Trial }
+import tether { Fault, Machine, Permission }
+import ./helpers { Trial, load, run_lines, summary }
 
 test "a recursive function keeps its return pointers on a stack" {
   factorial = """
@@ -44,23 +43,24 @@ test "a bad target traps at the jump" {
 
 test "a branch checks its target only if it's taken" {
   var trial = Trial.new()
-  _ = trial.start(["bne r0, r0, 4", "halt r0"])
+  trial.start(["bne r0, r0, 4", "halt r0"])
   expect trial.machine.run(1000) == :halted(:number(0))
   expect trial.machine.steps() == 2
 
-  start = trial.start(["beq r0, r0, 4", "halt r0"])
-  expect trial.machine.run(1000) == :faulted(Fault { pc: start, cause: :misaligned(start + 4) })
+  trial.start(["beq r0, r0, 4", "halt r0"])
+  pc = trial.address_of(0)
+  expect trial.machine.run(1000) == :faulted(Fault { pc, cause: :misaligned(pc + 4) })
   expect trial.machine.steps() == 0
 }
 
 test "a callee can move its return pointer, which is unsealed and has the caller's bounds" {
   var trial = Trial.new()
   key = trial.machine.new_key()
-  callee = trial.machine.load_program(assemble("offset r30, r30, 8\njump_to r30"))
-  start = trial.start(["call_to r30, r3", "halt r0", "halt r30"], [key, callee])
+  callee = load(edit trial.machine, ["offset r30, r30, 8", "jump_to r30"])
+  trial.start(["call_to r30, r3", "halt r0", "halt r30"], [key, callee])
   :halted(:pointer(link)) = trial.machine.run(1000) else panic("the caller returned no pointer")
-  expect trial.machine.steps() == 4 and trial.machine.pc() == start + 16
-  expect link.address == start + 16 and link.bounds == Bounds { base: start, top: start + 24 }
+  expect trial.machine.steps() == 4 and trial.machine.pc() == trial.address_of(2)
+  expect link.address == trial.address_of(2) and link.bounds == trial.entry().bounds
   expect not link.is_sealed() and link.permissions == Permission.execute.mask
 }
 
@@ -71,7 +71,7 @@ test "code that's entered through a narrow pointer can't branch out of it" {
 
 test "a program can run code that it wrote to executable memory" {
   var machine = Machine.new(256)
-  entry = machine.load_program(assemble("set r3, 0x0201  ; halt r2\nstore64 r3, r1, 0\njump_to r1"))
+  entry = load(edit machine, ["set r3, 0x0201  ; halt r2", "store64 r3, r1, 0", "jump_to r1"])
   buffer = machine.allocate(8, is_executable: true)
   machine.start(entry, [:pointer(buffer), :number(42)])
   expect summary(machine.run(9)) == "42"

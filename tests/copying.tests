@@ -1,6 +1,6 @@
 import tether { Cause, Fault, Instruction, Overreach, Value, assemble }
 import /src/address_space { whole_address_space }
-import ./trial { Trial }
+import ./helpers { Trial }
 
 const one_to_ten: [u8] = [1, 2, 3, 4, 5, 6, 7, 8, 9, 10]
 
@@ -16,7 +16,7 @@ test "copy_block assembles and shows like the other instructions" {
 
 test "a pointer in a copied object works, and the copy changes no register" {
   var trial = Trial.new()
-  _ = trial.start([
+  trial.start([
     "set r2, 77",
     "store64 r2, r1, 0",
     "store_slot r1, r1, 8",
@@ -43,7 +43,7 @@ test "pointers keep their permissions and seals through an overlapping copy" {
     trial.machine.store_slot(trial.area, 8 * slot, held)
   }
 
-  _ = trial.start(["offset r2, r1, 8", "restrict r3, r1, 1", "copy_block r2, r3, 32", "halt r0"])
+  trial.start(["offset r2, r1, 8", "restrict r3, r1, 1", "copy_block r2, r3, 32", "halt r0"])
   expect trial.machine.run(1000) == :halted(:number(0))
   expect first_slots(trial, 6)
     == [read_only, read_only, :number(5), sealed, :pointer(key), :number(0)]
@@ -56,7 +56,7 @@ test "unaligned blocks may overlap in either direction" {
     ("r1, r2", [4, 5, 6, 7, 8, 6, 7, 8, 9, 10]),
   )
   trial.machine.store_bytes(trial.area, 0, one_to_ten)
-  _ = trial.start(["offset r2, r1, 3", "copy_block {operands}, 5", "halt r0"])
+  trial.start(["offset r2, r1, 3", "copy_block {operands}, 5", "halt r0"])
   expect trial.machine.run(1000) == :halted(:number(0))
   expect trial.machine.load_bytes(trial.area, 0, 10) == expected
 }
@@ -76,7 +76,7 @@ fn about_to_copy(operands: Str) -> Trial {
     area.sealed_with(key),
     whole_address_space().offset_by(4088),
   ]
-  _ = trial.start(["copy_block {operands}", "halt r0"], others)
+  trial.start(["copy_block {operands}", "halt r0"], others)
   trial
 }
 
@@ -115,7 +115,7 @@ test "a pointer can't be put together from pieces, even its own" {
     "offset r3, r1, 17\ncopy_block r3, r1, 8\ncopy_block r2, r3, 8",
     "store_slot r1, r2, 0\ncopy_block r2, r1, 7",
   )
-  _ = trial.start([
+  trial.start([
     "store_slot r1, r1, 0",
     "offset r2, r1, 64",
     copies,
@@ -129,14 +129,14 @@ test "revoking reaches a copied pointer, and copying doesn't bring back a revoke
   var trial = Trial.new()
   trial.machine.store_slot(trial.area, 0, :pointer(trial.part(32, 48)))
   lines = each("copy_block r2, r1, 8\nrevoke r1, 16", "revoke r1, 16\ncopy_block r2, r1, 8")
-  _ = trial.start([lines, "load_slot r3, r2, 0", "halt r3"], [trial.part(96, 112)])
+  trial.start([lines, "load_slot r3, r2, 0", "halt r3"], [trial.part(96, 112)])
   expect trial.machine.run(1000) == :halted(:number(Int.wrap(trial.part(32, 48).bits())))
 }
 
 test "a copy uses a step for each whole 64 bytes" {
   var trial = Trial.new()
   (size, steps) = each((0, 2), (63, 2), (64, 3), (1001, 17))
-  _ = trial.start(["copy_block r2, r1, {size}", "halt r0"], [trial.area.offset_by(1024)])
+  trial.start(["copy_block r2, r1, {size}", "halt r0"], [trial.area.offset_by(1024)])
   expect trial.machine.run(1000) == :halted(:number(0))
   expect trial.machine.steps() == steps
 }
@@ -145,13 +145,13 @@ test "a copy with too few steps still finishes, and owes the rest" {
   var trial = Trial.new()
   contents = List.filled_by(1001, i => u8(1 + i % 255))
   trial.machine.store_bytes(trial.area, 0, contents)
-  start = trial.start(["copy_block r2, r1, 1001", "halt r0"], [trial.area.offset_by(1024)])
+  trial.start(["copy_block r2, r1, 1001", "halt r0"], [trial.area.offset_by(1024)])
   expect trial.machine.run(0) == :out_of_steps
   expect trial.machine.load_bytes(trial.area, 1024, 1) == [0]
 
   limit = each(1, 15, 16)
   expect trial.machine.run(limit) == :out_of_steps
-  expect trial.machine.steps() == limit and trial.machine.pc() == start + 8
+  expect trial.machine.steps() == limit and trial.machine.pc() == trial.address_of(1)
   expect trial.machine.load_bytes(trial.area, 1024, 1001) == contents
   expect trial.machine.steps_owed() == 16 - limit
   expect trial.machine.run(16 - limit + 1) == :halted(:number(0))

@@ -1,29 +1,28 @@
-import tether { Bounds, Cause, Fault, Machine, Outcome, Pointer, Value, assemble }
+import tether { Bounds, Cause, Fault, Machine, Outcome }
+import ./helpers { Trial, load, start }
 
 fn stale_at(pc: Int) -> Outcome { :faulted(Fault { pc, cause: :not_a_pointer }) }
 
 test "a paused program goes on without the allocation that the host revoked" {
-  var machine = Machine.new(4096)
-  area = machine.allocate(2048)
-  entry = machine.load_program(assemble("set r3, 77\nstore8 r3, r1, 0\nload8 r2, r1, 0"))
-  machine.start(entry, [:pointer(area)])
-  expect machine.run(2) == :out_of_steps
+  var trial = Trial.new()
+  trial.start(["set r3, 77", "store8 r3, r1, 0", "load8 r2, r1, 0"])
+  expect trial.machine.run(2) == :out_of_steps
 
-  machine.revoke(area)
-  expect machine.steps() == 2 and machine.pc() == entry.address + 16
-  expect machine.register(1) == :number(32)
-  expect machine.run(1000) == stale_at(entry.address + 16)
-  expect machine.load_bytes(area, 0, 1) == [77]
+  trial.machine.revoke(trial.area)
+  expect trial.machine.steps() == 2 and trial.machine.pc() == trial.address_of(2)
+  expect trial.machine.register(1) == :number(32)
+  expect trial.machine.run(1000) == stale_at(trial.address_of(2))
+  expect trial.machine.load_bytes(trial.area, 0, 1) == [77]
 
   // Revoked memory isn't handed out again.
-  expect machine.allocate(8).bounds.base >= entry.bounds.top
+  expect trial.machine.allocate(8).bounds.base >= trial.entry().bounds.top
 }
 
 test "the host revokes a pointer's whole bounds, whatever its address, with any one permission" {
   var machine = Machine.new(64)
   area = machine.allocate(16, is_executable: true)
-  entry = machine.load_program(assemble("halt r2"))
-  machine.start(entry, [:pointer(area.narrowed(1)), :pointer(entry)])
+  entry = load(edit machine, ["halt r2"])
+  start(edit machine, entry, [area.narrowed(1), entry])
   machine.revoke(area.offset_by(each(0, 8, 100)).restricted(u8(each(1..8))))
   expect machine.register(1) == :number(area.address)
   expect machine.run(1) == :halted(:pointer(entry))
@@ -33,9 +32,9 @@ test "the host can't revoke a sealed pointer, a key or a pointer with no permiss
   var machine = Machine.new(4096)
   area = machine.allocate(16)
   key = machine.new_key(127)  // As addresses, its seals would cover the area and the program.
-  entry = machine.load_program(assemble("halt r1"))
+  entry = load(edit machine, ["halt r1"])
   machine.store_slot(area, 0, :pointer(area))
-  machine.start(entry, [:pointer(area)])
+  start(edit machine, entry, [area])
 
   (target, cause) = each(
     (area.sealed_with(key), Cause.sealed),
@@ -55,13 +54,13 @@ expect "{Cause.revoking_a_key}"
 
 test "a key that's lost its permission can't trick the host into revoking memory" {
   var machine = Machine.new(4096)
-  other = machine.load_program(assemble("halt r0"))
+  other = load(edit machine, ["halt r0"])
   object = machine.allocate(16)
   expect other.bounds == Bounds { base: 8, top: 16 }
   expect object.bounds == Bounds { base: 16, top: 32 }
   key = machine.new_key(127)
-  entry = machine.load_program(assemble("restrict r1, r1, 0\nhalt r1"))
-  machine.start(entry, [:pointer(key), :pointer(other), :pointer(object)])
+  entry = load(edit machine, ["restrict r1, r1, 0", "halt r1"])
+  start(edit machine, entry, [key, other, object])
   :halted(:pointer(disguised)) = machine.run(1000) else panic("the program returned no pointer")
 
   for target in [disguised, object.restricted(0)] {
@@ -76,10 +75,10 @@ test "a key that's lost its permission can't trick the host into revoking memory
 test "a client can't invoke a module that the host withdrew" {
   var machine = Machine.new(4096)
   key = machine.new_key()
-  service = machine.load_program(assemble("jump_to r30"))
+  service = load(edit machine, ["jump_to r30"])
   state = machine.allocate(8)
-  client = machine.load_program(assemble("invoke r30, r1, r2\ninvoke r30, r1, r2"))
-  machine.start(client, [service, state].map(half => Value.pointer(half.sealed_with(key))))
+  client = load(edit machine, ["invoke r30, r1, r2", "invoke r30, r1, r2"])
+  start(edit machine, client, [service.sealed_with(key), state.sealed_with(key)])
   expect machine.run(2) == :out_of_steps
 
   machine.revoke(service)
@@ -88,8 +87,8 @@ test "a client can't invoke a module that the host withdrew" {
 
 test "a paused program that's withdrawn faults until the host starts one again" {
   var machine = Machine.new(64)
-  entry = machine.load_program(assemble("set r1, 7\nhalt r1"))
-  machine.start(entry, [])
+  entry = load(edit machine, ["set r1, 7", "halt r1"])
+  start(edit machine, entry)
   expect machine.run(1) == :out_of_steps
 
   machine.revoke(entry)
@@ -98,18 +97,18 @@ test "a paused program that's withdrawn faults until the host starts one again" 
     expect machine.steps() == 0
   }
 
-  machine.start(entry, [])
+  start(edit machine, entry)
   expect machine.run(9) == :halted(:number(7))
 }
 
 test "revoking reaches every register, and every slot up to the end of memory" {
   size = each(64, 65, 72, 79, 128, 135)
   var machine = Machine.new(size)
-  entry = machine.load_program(assemble("halt r0"))
+  entry = load(edit machine, ["halt r0"])
   area = machine.allocate(size - 16)
   slots = List.filled_by((size - 16) / 8, slot => slot)
   for slot in slots { machine.store_slot(area, 8 * slot, :pointer(area)) }
-  machine.start(entry, List.filled(31, Value.pointer(area)))
+  start(edit machine, entry, List.filled(31, area))
 
   machine.revoke(area)
   for register in 1..32 {

@@ -1,6 +1,5 @@
 import tether { Bounds, Cause, Fault }
-import ./programs { run_lines }
-import ./trial { Trial }
+import ./helpers { Trial, run_lines }
 
 test "the last bytes of an object can be used, and one more traps" {
   (bits, size, loaded) = each((8, 1, 0xfe), (16, 2, 0xfffe), (32, 4, 0xffff_fffe), (64, 8, -2))
@@ -42,7 +41,7 @@ test "narrow rounds where narrow_exact traps" {
 test "narrow can round down over a header, and narrow_exact traps instead" {
   var trial = Trial.new()
   opcode = each("narrow", "narrow_exact")
-  start = trial.start([
+  trial.start([
     "set r3, 77",
     "store64 r3, r1, 0",
     "offset r4, r1, 8",
@@ -55,7 +54,7 @@ test "narrow can round down over a header, and narrow_exact traps instead" {
     expect trial.machine.register(4) == :pointer(trial.part(32, 1072).offset_by(8))
   } else {
     cause = Cause.inexact_bounds(Bounds { base: 40, top: 1064 })
-    expect trial.machine.run(1000) == :faulted(Fault { pc: start + 24, cause })
+    expect trial.machine.run(1000) == :faulted(Fault { pc: trial.address_of(3), cause })
   }
 }
 

@@ -1,5 +1,5 @@
 import tether { Bounds, Cause, Fault, Instruction, Machine, Overreach, Value, assemble }
-import ./trial { Trial }
+import ./helpers { Trial, load }
 
 test "revoke assembles and shows like the other instructions" {
   expect assemble("revoke r1, r2 + 16") == [0x45, 0, 1, 2, 16, 0, 0, 0]
@@ -8,7 +8,7 @@ test "revoke assembles and shows like the other instructions" {
 
 test "a revoked pointer traps, and one that's derived afterwards works" {
   var trial = Trial.new()
-  start = trial.start([
+  trial.start([
     "narrow_exact r2, r1, 16",
     "set r3, 77",
     "store64 r3, r2, 0",
@@ -19,7 +19,8 @@ test "a revoked pointer traps, and one that's derived afterwards works" {
     "load_slot r6, r1, 64",
     "load64 r7, r6, 0",
   ])
-  expect trial.machine.run(1000) == :faulted(Fault { pc: start + 64, cause: :not_a_pointer })
+  expect trial.machine.run(1000)
+    == :faulted(Fault { pc: trial.address_of(8), cause: :not_a_pointer })
   expect trial.machine.steps() == 72
   expect trial.machine.register(2) == :number(32)
   expect trial.machine.register(4) == :pointer(trial.part(32, 48))
@@ -49,7 +50,7 @@ test "just the pointers to bytes wholly inside the range are revoked, and no byt
   before =
     [trial.area, shelf].map(object => trial.machine.load_bytes(object, 0, object.bounds.length()))
 
-  _ = trial.start(["revoke r1, 16", "halt r1"], [held])
+  trial.start(["revoke r1, 16", "halt r1"], [held])
   expect trial.machine.run(1000) == :halted(:pointer(trial.area))
   expect trial.machine.register(2)
     == if is_revoked { :number(held.address) } else { :pointer(held) }
@@ -63,7 +64,7 @@ test "just the pointers to bytes wholly inside the range are revoked, and no byt
 test "a rounded pointer is revoked by its rounded bounds, and an empty range revokes nothing" {
   var trial = Trial.new()
   (length, tag) = each((1008, 0), (1000, 1), (0, 1))
-  _ = trial.start(["narrow r2, r1, 1001", "revoke r1, {length}", "get_tag r3, r2", "halt r3"])
+  trial.start(["narrow r2, r1, 1001", "revoke r1, {length}", "get_tag r3, r2", "halt r3"])
   expect trial.machine.run(1000) == :halted(:number(tag))
   expect trial.machine.steps() == 68
 }
@@ -71,9 +72,9 @@ test "a rounded pointer is revoked by its rounded bounds, and an empty range rev
 test "a sealed handle outlives its object if its length is 0, and not if it's 1" {
   var trial = Trial.new()
   key = trial.machine.new_key()
-  method = trial.machine.load_program(assemble("halt r31")).sealed_with(key)
+  method = load(edit trial.machine, ["halt r31"]).sealed_with(key)
   length = each(0, 1)
-  start = trial.start(
+  trial.start(
     ["narrow_exact r4, r1, {length}", "seal r4, r4, r2", "revoke r1, 16", "invoke r30, r3, r4"],
     [key, method],
   )
@@ -81,7 +82,8 @@ test "a sealed handle outlives its object if its length is 0, and not if it's 1"
     expect trial.machine.run(1000) == :halted(:pointer(trial.part(32, 32)))
     expect trial.machine.steps() == 69
   } else {
-    expect trial.machine.run(1000) == :faulted(Fault { pc: start + 24, cause: :not_a_pointer })
+    expect trial.machine.run(1000)
+      == :faulted(Fault { pc: trial.address_of(3), cause: :not_a_pointer })
     expect trial.machine.steps() == 67
   }
 }
@@ -89,7 +91,7 @@ test "a sealed handle outlives its object if its length is 0, and not if it's 1"
 test "a borrower can revoke a sealed pointer to part of its loan, stored out of its reach" {
   var trial = Trial.new()
   key = trial.machine.new_key()
-  _ = trial.start(
+  trial.start(
     [
       "narrow_exact r3, r1, 8",
       "seal r3, r3, r2",
@@ -110,7 +112,7 @@ test "a borrower can revoke a sealed pointer to part of its loan, stored out of 
 test "a key that can no longer seal is revoked like any other pointer" {
   var trial = Trial.new()
   key = trial.machine.new_key(127).offset_by(39).narrowed_exactly(1)
-  _ = trial.start(["restrict r3, r2, 0", "revoke r1, 16", "halt r0"], [key])
+  trial.start(["restrict r3, r2, 0", "revoke r1, 16", "halt r0"], [key])
   expect trial.machine.run(1000) == :halted(:number(0))
   expect trial.machine.register(2) == :pointer(key)
   expect trial.machine.register(3) == :number(40)
@@ -119,7 +121,7 @@ test "a key that can no longer seal is revoked like any other pointer" {
 test "a pointer that's stored in a revoked range and reaches outside it loads until it's wiped" {
   var trial = Trial.new()
   (wipe, loaded) = each(("", Value.pointer(trial.area)), ("store64 r0, r1, 0", Value.number(0)))
-  _ = trial.start([
+  trial.start([
     "store_slot r1, r1, 0",
     "revoke r1, 16",
     wipe,
@@ -146,7 +148,7 @@ test "a revoke that traps revokes nothing, and uses no steps" {
     ("r7, 0", Cause.revoking_whole_bounds),
   )
   key = trial.machine.new_key()
-  start = trial.start(
+  trial.start(
     ["narrow r2, r1, 1001", "set r5, 32", "revoke {operands}"],
     [
       trial.area,
@@ -158,7 +160,7 @@ test "a revoke that traps revokes nothing, and uses no steps" {
       trial.part(32, 48),
     ],
   )
-  expect trial.machine.run(1000) == :faulted(Fault { pc: start + 16, cause })
+  expect trial.machine.run(1000) == :faulted(Fault { pc: trial.address_of(2), cause })
   expect trial.machine.steps() == 2
   expect trial.machine.register(2) == :pointer(trial.part(32, 1040))
   expect trial.machine.register(8) == :pointer(trial.part(32, 48))
@@ -166,17 +168,17 @@ test "a revoke that traps revokes nothing, and uses no steps" {
 
 test "a loop of revokes stops at the limit, and the last one still finishes" {
   var trial = Trial.new()
-  start = trial.start(["again: revoke r1, 16", "jump again"], [trial.part(32, 48)])
-  (limit, next) = each((1, 8), (64, 8), (65, 8), (66, 0), (67, 8), (1000, 8))
+  trial.start(["again: revoke r1, 16", "jump again"], [trial.part(32, 48)])
+  (limit, next) = each((1, 1), (64, 1), (65, 1), (66, 0), (67, 1), (1000, 1))
   expect trial.machine.run(limit) == :out_of_steps
-  expect trial.machine.steps() == limit and trial.machine.pc() == start + next
+  expect trial.machine.steps() == limit and trial.machine.pc() == trial.address_of(next)
   expect trial.machine.register(2) == :number(32)
 }
 
 test "a revoke uses a step for each whole 64 bytes of memory, and the next run pays the rest" {
   (memory_size, steps) = each((4095, 64), (4096, 65), (4159, 65), (4160, 66))
   var trial = Trial.new(memory_size)
-  _ = trial.start(["revoke r1, 16", "revoke r1, 16", "halt r0"], [trial.part(32, 48)])
+  trial.start(["revoke r1, 16", "revoke r1, 16", "halt r0"], [trial.part(32, 48)])
   expect trial.machine.run(0) == :out_of_steps
   expect trial.machine.register(2) is :pointer(_)
   expect trial.machine.run(1) == :out_of_steps

@@ -1,5 +1,5 @@
-import tether { Machine, OutOfSeals, Value, assemble }
-import ./programs { summary }
+import tether { Machine, OutOfSeals }
+import ./helpers { load, start, summary }
 
 const counter = """
   load64 r9, r31, 0
@@ -13,13 +13,13 @@ const counter = """
 // own memory in r3 and key in r4.
 fn run_client(lines: [Str]) -> Text {
   var machine = Machine.new(1024)
-  client = machine.load_program(assemble(lines.join("\n")))
+  client = load(edit machine, lines)
   key = machine.new_key()
-  code = machine.load_program(assemble(counter)).sealed_with(key)
+  code = load(edit machine, [counter]).sealed_with(key)
   count = machine.allocate(8).sealed_with(key)
   area = machine.allocate(16)
   own_key = machine.new_key()
-  machine.start(client, [code, count, area, own_key].map(pointer => Value.pointer(pointer)))
+  start(edit machine, client, [code, count, area, own_key])
   summary(machine.run(100))
 }
 

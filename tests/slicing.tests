@@ -1,13 +1,13 @@
 // A host that shares its time among programs runs each of them in slices.
-import tether { Fault, Value, assemble }
-import ./trial { Trial }
+import tether { Fault, Value }
+import ./helpers { Trial, start }
 
 // The revoke uses 65 steps.
 const revoke_then_halt: [Str] = ["revoke r1, 16", "set r2, 7", "halt r2"]
 
 test "a revoke takes as many steps in slices as in one run" {
   var trial = Trial.new()
-  start = trial.start(revoke_then_halt)
+  trial.start(revoke_then_halt)
   var whole = copy trial.machine
   expect whole.run(1000) == :halted(:number(7))
   expect whole.steps() == 67
@@ -15,7 +15,7 @@ test "a revoke takes as many steps in slices as in one run" {
   for owed in [55, 45, 35, 25, 15, 5] {
     expect trial.machine.run(10) == :out_of_steps
     expect trial.machine.steps() == 10 and trial.machine.steps_owed() == owed
-    expect trial.machine.register(2) == :number(0) and trial.machine.pc() == start + 8
+    expect trial.machine.register(2) == :number(0) and trial.machine.pc() == trial.address_of(1)
   }
 
   expect trial.machine.run(10) == :halted(:number(7))
@@ -24,10 +24,10 @@ test "a revoke takes as many steps in slices as in one run" {
 
 test "a copy takes as many steps in slices as in one run" {
   var trial = Trial.new()
-  start = trial.start(["copy_block r2, r1, 1001", "halt r0"], [trial.area.offset_by(1024)])
+  trial.start(["copy_block r2, r1, 1001", "halt r0"], [trial.area.offset_by(1024)])
   for (limit, owed) in [(1, 15), (0, 15), (15, 0)] {
     expect trial.machine.run(limit) == :out_of_steps
-    expect trial.machine.steps() == limit and trial.machine.pc() == start + 8
+    expect trial.machine.steps() == limit and trial.machine.pc() == trial.address_of(1)
     expect trial.machine.steps_owed() == owed
   }
 
@@ -37,15 +37,14 @@ test "a copy takes as many steps in slices as in one run" {
 
 test "starting a program clears what's owed, but a refused start and the host's revoke don't" {
   var trial = Trial.new()
-  entry = trial.machine.load_program(assemble(revoke_then_halt.join("\n")))
-  trial.machine.start(entry, [:pointer(trial.area)])
+  trial.start(revoke_then_halt)
   expect trial.machine.run(10) == :out_of_steps
 
   trial.machine.revoke(trial.area)
   expect trial.machine.start(trial.area, []) fails :missing_permission(:execute)
   expect trial.machine.steps_owed() == 55
 
-  trial.machine.start(entry, [:pointer(trial.area)])
+  start(edit trial.machine, trial.entry(), [trial.area])
   expect trial.machine.steps_owed() == 0
   expect trial.machine.run(1000) == :halted(:number(7))
   expect trial.machine.steps() == 67
@@ -53,14 +52,13 @@ test "starting a program clears what's owed, but a refused start and the host's 
 
 test "a program that's withdrawn pays what it owes before it faults" {
   var trial = Trial.new()
-  entry = trial.machine.load_program(assemble(revoke_then_halt.join("\n")))
-  trial.machine.start(entry, [:pointer(trial.area)])
+  trial.start(revoke_then_halt)
   expect trial.machine.run(10) == :out_of_steps
 
-  trial.machine.revoke(entry)
+  trial.machine.revoke(trial.entry())
   for steps in [55, 0] {
     expect trial.machine.run(1000)
-      == :faulted(Fault { pc: entry.address + 8, cause: :not_a_pointer })
+      == :faulted(Fault { pc: trial.address_of(1), cause: :not_a_pointer })
     expect trial.machine.steps() == steps
   }
 }
@@ -91,7 +89,7 @@ fn state_of(trial: Trial) -> (Int, Int, List<Value>, List<Value>) {
 test "after each slice, a loop is where one run would be" (actions: Actions, slices: Slices) {
   var started = Trial.new(1 << 13)
   body = actions.map(line_for).join("\n")
-  _ = started.start(["again:", body, "jump again"], [started.area.offset_by(1024)])
+  started.start(["again:", body, "jump again"], [started.area.offset_by(1024)])
 
   var sliced = copy started, total: Size = 0, used = 0
   for limit in slices {
