@@ -140,19 +140,3 @@ test "a copy uses a step for each whole 64 bytes" {
   expect trial.machine.run(1000) == :halted(:number(0))
   expect trial.machine.steps() == steps
 }
-
-test "a copy with too few steps still finishes, and owes the rest" {
-  var trial = Trial.new()
-  contents = List.filled_by(1001, i => u8(1 + i % 255))
-  trial.machine.store_bytes(trial.area, 0, contents)
-  trial.start(["copy_block r2, r1, 1001", "halt r0"], [trial.area.offset_by(1024)])
-  expect trial.machine.run(0) == :out_of_steps
-  expect trial.machine.load_bytes(trial.area, 1024, 1) == [0]
-
-  limit = each(1, 15, 16)
-  expect trial.machine.run(limit) == :out_of_steps
-  expect trial.machine.steps() == limit and trial.machine.pc() == trial.address_of(1)
-  expect trial.machine.load_bytes(trial.area, 1024, 1001) == contents
-  expect trial.machine.steps_owed() == 16 - limit
-  expect trial.machine.run(16 - limit + 1) == :halted(:number(0))
-}

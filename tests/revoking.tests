@@ -166,27 +166,6 @@ test "a revoke that traps revokes nothing, and uses no steps" {
   expect trial.machine.register(8) == :pointer(trial.part(32, 48))
 }
 
-test "a loop of revokes stops at the limit, and the last one still finishes" {
-  var trial = Trial.new()
-  trial.start(["again: revoke r1, 16", "jump again"], [trial.part(32, 48)])
-  (limit, next) = each((1, 1), (64, 1), (65, 1), (66, 0), (67, 1), (1000, 1))
-  expect trial.machine.run(limit) == :out_of_steps
-  expect trial.machine.steps() == limit and trial.machine.pc() == trial.address_of(next)
-  expect trial.machine.register(2) == :number(32)
-}
-
-test "a revoke uses a step for each whole 64 bytes of memory, and the next run pays the rest" {
-  (memory_size, steps) = each((4095, 64), (4096, 65), (4159, 65), (4160, 66))
-  var trial = Trial.new(memory_size)
-  trial.start(["revoke r1, 16", "revoke r1, 16", "halt r0"], [trial.part(32, 48)])
-  expect trial.machine.run(0) == :out_of_steps
-  expect trial.machine.register(2) is :pointer(_)
-  expect trial.machine.run(1) == :out_of_steps
-  expect trial.machine.steps_owed() == steps - 1
-  expect trial.machine.run(1000) == :halted(:number(0))
-  expect trial.machine.steps() == (steps - 1) + steps + 1
-}
-
 test "code that revokes its own pointer faults at the next instruction, until it's started again" {
   var machine = Machine.new(4096)
   buffer = machine.allocate(64, is_executable: true)

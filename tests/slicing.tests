@@ -1,4 +1,5 @@
-// A host that shares its time among programs runs each of them in slices.
+// A host that shares its time among programs runs each of them in slices. A revoke or a copy that
+// a slice can't pay for still finishes, and the rest of its steps are owed.
 import tether { Fault, Value }
 import ./helpers { Trial, start }
 
@@ -22,17 +23,46 @@ test "a revoke takes as many steps in slices as in one run" {
   expect trial.machine.steps() == 7 and trial.machine.steps_owed() == 0
 }
 
-test "a copy takes as many steps in slices as in one run" {
+test "a loop of revokes stops at the limit, and the last one still finishes" {
   var trial = Trial.new()
+  trial.start(["again: revoke r1, 16", "jump again"], [trial.part(32, 48)])
+  (limit, next) = each((1, 1), (64, 1), (65, 1), (66, 0), (67, 1), (1000, 1))
+  expect trial.machine.run(limit) == :out_of_steps
+  expect trial.machine.steps() == limit and trial.machine.pc() == trial.address_of(next)
+  expect trial.machine.register(2) == :number(32)
+}
+
+test "a revoke uses a step for each whole 64 bytes of memory, and the next run pays the rest" {
+  (memory_size, steps) = each((4095, 64), (4096, 65), (4159, 65), (4160, 66))
+  var trial = Trial.new(memory_size)
+  trial.start(["revoke r1, 16", "revoke r1, 16", "halt r0"], [trial.part(32, 48)])
+  expect trial.machine.run(0) == :out_of_steps
+  expect trial.machine.register(2) is :pointer(_)
+  expect trial.machine.run(1) == :out_of_steps
+  expect trial.machine.steps_owed() == steps - 1
+  expect trial.machine.run(1000) == :halted(:number(0))
+  expect trial.machine.steps() == (steps - 1) + steps + 1
+}
+
+test "a copy with too few steps still finishes, and takes as many in slices as in one run" {
+  var trial = Trial.new()
+  contents = List.filled_by(1001, i => u8(1 + i % 255))
+  trial.machine.store_bytes(trial.area, 0, contents)
   trial.start(["copy_block r2, r1, 1001", "halt r0"], [trial.area.offset_by(1024)])
-  for (limit, owed) in [(1, 15), (0, 15), (15, 0)] {
+  expect trial.machine.run(0) == :out_of_steps
+  expect trial.machine.load_bytes(trial.area, 1024, 1) == [0]
+
+  var unpaid = 16  // The copy uses this many steps.
+  for limit in each<List<Size>>([1], [15], [16], [1, 0, 15]) {
+    unpaid -= limit
     expect trial.machine.run(limit) == :out_of_steps
-    expect trial.machine.steps() == limit and trial.machine.pc() == trial.address_of(1)
-    expect trial.machine.steps_owed() == owed
+    expect trial.machine.steps() == limit and trial.machine.steps_owed() == unpaid
+    expect trial.machine.pc() == trial.address_of(1)
+    expect trial.machine.load_bytes(trial.area, 1024, 1001) == contents
   }
 
-  expect trial.machine.run(1) == :halted(:number(0))
-  expect trial.machine.steps() == 1
+  expect trial.machine.run(unpaid + 1) == :halted(:number(0))
+  expect trial.machine.steps() == unpaid + 1
 }
 
 test "starting a program clears what's owed, but a refused start and the host's revoke don't" {
