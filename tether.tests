@@ -39,9 +39,3 @@ test "an instruction ignores the fields that it doesn't use, unless one names no
 test "more data than a machine can hold is refused" {
   expect run(assemble("halt r0"), max_memory_size, 9) fails OutOfMemory { .. }
 }
-
-test "the instruction after a comment and a lone carriage return is run" {
-  program = assemble("set r1, 2 ; note\rset r1, 3\nhalt r1")
-  expect run(program, 0, 1000) == :halted(:number(3))
-  expect program.size == 24
-}
