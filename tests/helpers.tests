@@ -1,7 +1,7 @@
 // Helpers for tests that run a program as a user of the package would.
 import tether { Machine, Outcome, Pointer, Value, assemble }
 
-fn program_of(lines: [Str]) -> List<u8> { assemble(lines.join("\n")) }
+pub fn program_of(lines: [Str]) -> List<u8> { assemble(lines.join("\n")) }
 
 pub fn load(edit machine: Machine, lines: [Str]) -> Pointer {
   machine.load_program(program_of(lines))

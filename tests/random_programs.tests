@@ -2,6 +2,7 @@
 import random
 import tether { Cause, Fault, Instruction, Machine, Opcode, Pointer, Register, Value }
 import /src/address_space { whole_address_space }
+import ./helpers { program_of }
 import ./model { Capability, Model, Word }
 
 // Small enough to compare in full. The programs get a pointer that goes far beyond it, too.
@@ -103,6 +104,20 @@ fn Pair.run(edit self, steps: Size) -> Ending {
 
 fn Pair.run_one_instruction(edit self) -> Ending { @run(@machine.steps_owed() + 1) }
 
+// Writes and runs each instruction in turn, and returns how each of them ended.
+fn Pair.run_each(edit self, lines: [Str]) -> List<Ending> {
+  var endings = List<Ending>()
+  for word in program_of(lines).load_le64s(word => word) {
+    @patch(word)
+    endings.push(@run_one_instruction())
+
+    // The next patch restarts code that revoked itself, so its fault is compared first.
+    if @model.is_pc_revoked { _ = @run_one_instruction() }
+  }
+
+  endings
+}
+
 fn Pair.compare_memory(self) {
   all = whole_address_space()
   expect @machine.load_bytes(all, 0, memory_size) == @model.bytes
@@ -180,12 +195,8 @@ test "a pointer of any size agrees with the model, and survives a trip through m
   for _ in 0..20 {
     opcode = [Opcode.offset, :narrow, :narrow_exact][rng.below(3)]
     size = rng.below(1 << rng.below(32)) * if rng.below(4) == 0 { -1 } else { 1 }
-    lines =
-      "{opcode.name} r8, r{7 + rng.below(2)}, {size}\nstore_slot r8, r1, 0\nload_slot r8, r1, 0"
-    for word in tether.assemble(lines).load_le64s(word => word) {
-      pair.patch(word)
-      _ = pair.run_one_instruction()
-    }
+    derive = "{opcode.name} r8, r{7 + rng.below(2)}, {size}"
+    _ = pair.run_each([derive, "store_slot r8, r1, 0", "load_slot r8, r1, 0"])
   }
 
   pair.compare_memory()
@@ -206,12 +217,11 @@ test "revoking among many small pointers agrees with the model" (seed: u64) {
       else => "narrow r{register}, r{register}, {length}"
     }
 
-    lines = "offset r{register}, r7, {start}\n{action}\nstore_slot r{register}, r1, {slot}"
-    for word in tether.assemble(lines).load_le64s(word => word) {
-      pair.patch(word)
-      _ = pair.run_one_instruction()
-      if pair.model.is_pc_revoked { _ = pair.run_one_instruction() }
-    }
+    _ = pair.run_each([
+      "offset r{register}, r7, {start}",
+      action,
+      "store_slot r{register}, r1, {slot}",
+    ])
 
     if rng.below(8) == 0 {
       target = whole_address_space().offset_by(start).narrowed(length)
@@ -232,12 +242,8 @@ test "copying among many stored pointers agrees with the model" (seed: u64) {
     from = rng.below(160)
     to = 8 * rng.below(20) + if rng.below(4) == 0 { rng.below(8) } else { from % 8 }
     size = rng.below(1 << rng.below(9))
-    lines = stores + ["offset r8, r1, {to}\noffset r9, r1, {from}\ncopy_block r8, r9, {size}"]
-    for word in tether.assemble(lines.join("\n")).load_le64s(word => word) {
-      pair.patch(word)
-      expect pair.run_one_instruction() == :out_of_steps
-    }
-
+    block_copy = "offset r8, r1, {to}\noffset r9, r1, {from}\ncopy_block r8, r9, {size}"
+    expect pair.run_each([stores.join("\n"), block_copy]).all(ending => ending == :out_of_steps)
     pair.compare_memory()
   }
 }
