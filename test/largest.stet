@@ -1,5 +1,5 @@
 // Uses both ends of the largest machine. It touches only a few pages, so it needs little memory.
-import tether { Machine, assemble, max_memory_size }
+import ./largest_machine { Largest, check, largest_area }
 
 // r1 is everything from the first 32 MiB up. This passes r1 through the last slot, and then a
 // pointer to just that slot, and reaches one byte beyond it.
@@ -14,14 +14,12 @@ const program = """
   load8 r6, r5, 8
   """
 
-fn main() -> u8 {
-  var machine = Machine.new(max_memory_size)
-  entry = machine.load_program(assemble(program))
-  area = machine.allocate(max_memory_size - (32 << 20))
-  machine.start(entry, [:pointer(area)])
-  :faulted(fault) = machine.run(9) else panic("the last load didn't fault")
+fn main() {
+  var largest = Largest.new(program, largest_area)
+  :faulted(fault) = largest.machine.run(9) else panic("the last load didn't fault")
 
-  Console.print("{fault}")
   expected = "fault at 0x40: out of bounds: 1 byte at 0xfe000000, outside 0xfdfffff8..0xfe000000"
-  if "{fault}" == expected and machine.register(4) == :pointer(area) { 0 } else { 1 }
+  check("{fault}" == expected, "the wrong fault: {fault}")
+  loaded = largest.machine.register(4)
+  check(loaded == :pointer(largest.area), "the pointer didn't survive the last slot")
 }

@@ -1,26 +1,14 @@
 // A loop of 512 MiB copies on the largest machine is soon out of steps, and reaches the last slot.
-import tether { Machine, assemble, max_memory_size }
+import ./largest_machine { Largest, check, copy_loop, copy_size }
 
-const half = 512 << 20
-
-const program = """
-    offset r2, r1, 536870912
-  again:
-    copy_block r2, r1, 536870912
-    jump again
-  """
-
-fn main() -> u8 {
-  var machine = Machine.new(max_memory_size)
-  area = machine.allocate(2 * half)
-  entry = machine.load_program(assemble(program))
-  machine.store_slot(area, half - 8, :pointer(area))
-  machine.start(entry, [:pointer(area)])
+fn main() {
+  var largest = Largest.new(copy_loop, 2 * copy_size)
+  area = largest.area
+  largest.machine.store_slot(area, copy_size - 8, :pointer(area))
 
   // Two copies use 8,388,609 steps each, and the third owes some of its steps.
-  outcome = machine.run(20_000_000)
-  is_stopped = outcome == :out_of_steps and machine.steps() == 20_000_000
-  is_at_jump = machine.pc() == entry.address + 16
-  is_copied = machine.load_slot(area, 2 * half - 8) == :pointer(area)
-  if is_stopped and is_at_jump and is_copied { 0 } else { 1 }
+  largest.use_up(20_000_000)
+  largest.check_next(2)
+  copied = largest.machine.load_slot(area, 2 * copy_size - 8)
+  check(copied == :pointer(area), "the pointer in the block's last slot wasn't copied")
 }

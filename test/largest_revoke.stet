@@ -1,17 +1,15 @@
 // A loop of revokes on the largest machine is soon out of steps, and reaches the last slot.
-import tether { Machine, assemble, max_memory_size }
+import ./largest_machine { Largest, check, largest_area }
 
-fn main() -> u8 {
-  var machine = Machine.new(max_memory_size)
-  entry = machine.load_program(assemble("again: revoke r1, 16\njump again"))
-  area = machine.allocate(max_memory_size - (32 << 20))
+fn main() {
+  var largest = Largest.new("again: revoke r1, 16\njump again", largest_area)
+  area = largest.area
   last_slot = area.bounds.length() - 8
-  machine.store_slot(area, last_slot, :pointer(area.narrowed(16)))
-  machine.start(entry, [:pointer(area)])
+  largest.machine.store_slot(area, last_slot, :pointer(area.narrowed(16)))
 
   // The first revoke uses 66,584,577 steps, and the second owes some of its steps.
-  outcome = machine.run(100_000_000)
-  is_stopped = outcome == :out_of_steps and machine.steps() == 100_000_000
-  is_at_jump = machine.pc() == entry.address + 8
-  if is_stopped and is_at_jump and machine.load_slot(area, last_slot) is :number(_) { 0 } else { 1 }
+  largest.use_up(100_000_000)
+  largest.check_next(1)
+  stored = largest.machine.load_slot(area, last_slot)
+  check(stored is :number(_), "the pointer in the last slot wasn't revoked")
 }

@@ -1,33 +1,24 @@
 // On the largest machine, a loop of copies or of revokes gets no further in many short runs than in
 // one long one.
-import tether { Machine, assemble, max_memory_size }
+import ./largest_machine { Largest, check, copy_loop, copy_size }
 
-const copies = "offset r2, r1, 536870912\nagain: copy_block r2, r1, 536870912\njump again"
-const revokes = "again: revoke r1, 0\njump again"
+const revoke_loop = "again: revoke r1, 0\njump again"
 
-// Gives the program 100,000 steps in all, and returns how many it then owes.
-fn owed_after(program: Str, slice: Size) -> Size {
-  var machine = Machine.new(max_memory_size)
-  area = machine.allocate(1 << 30)
-  entry = machine.load_program(assemble(program))
-  machine.start(entry, [:pointer(area)])
-
+// Gives the program 100,000 steps in all, and checks how many it then owes.
+fn check_owed(program: Str, slice: Size, expected: Size) {
+  var largest = Largest.new(program, 2 * copy_size)
   start = Clock.monotonic()
-  for _ in 0..100_000 / slice {
-    if machine.run(slice) != :out_of_steps { panic("an endless loop ended") }
-    if machine.steps() != slice { panic("a run didn't count all of its steps") }
-  }
+  for _ in 0..100_000 / slice { largest.use_up(slice) }
 
-  Console.print("runs of {slice}: {machine.steps_owed()} owed after {Clock.monotonic() - start}")
-  machine.steps_owed()
+  owed = largest.machine.steps_owed()
+  Console.print("runs of {slice}: {owed} owed after {Clock.monotonic() - start}")
+  check(owed == expected, "{owed} steps were owed, and not {expected}")
 }
 
-fn main() -> u8 {
+fn main() {
   // Each of these is what's left of the first copy or revoke, so there was no second.
   for slice in [1000, 100_000] {
-    if owed_after(copies, slice) != 8_288_610 { return 1 }
-    if owed_after(revokes, slice) != 66_484_577 { return 1 }
+    check_owed(copy_loop, slice, 8_288_610)
+    check_owed(revoke_loop, slice, 66_484_577)
   }
-
-  0
 }
