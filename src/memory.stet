@@ -5,6 +5,7 @@ part memory_rules
 import ./bounds { Address, Bounds, Length, max_address }
 import ./fault { Cause }
 import ./pointer { Permission, Pointer, Right }
+import ./tags { Tags, group_size }
 import ./value { Value }
 
 pub const slot_size = 8
@@ -12,21 +13,21 @@ pub const slot_size = 8
 // How many bytes of a number are loaded or stored.
 internal type Width = Int where it is 1 | 2 | 4 | 8
 
-// Bit n of tags[i] is the tag of slot 8 * i + n.
-internal type Memory { internal readonly bytes: List<u8>, tags: List<u8> }
-  where bytes.size <= max_address and tags.size == (bytes.size + 63) / 64
-  // A tagged slot holds a pointer's bits. So a write clears a tag first, or sets it last.
+internal type Memory { internal readonly bytes: List<u8>, tags: Tags }
+  where bytes.size <= max_address and tags.groups.size == (bytes.size + 63) / 64
+  // A tagged slot holds a pointer's bits. A write may change its bytes and its tags in either
+  // order, as long as they agree when it returns.
   claim every slot in 0..@bytes.size / 8 {
-    if @is_tagged(slot) { Pointer.from_bits(@bits_in(slot)) is not none }
+    if @tags.has(slot) { Pointer.from_bits(@bits_in(slot)) is not none }
   }
 
 internal fn Memory.new(size: Length) -> Memory {
   claim result.bytes.size == size
   claim every slot: Size {
-    if result.has_slot(slot) { not result.is_tagged(slot) }
+    if result.has_slot(slot) { not result.tags.has(slot) }
   }
 
-  Memory { bytes: List.filled(size, u8(0)), tags: List.filled((size + 63) / 64, u8(0)) }
+  Memory { bytes: List.filled(size, u8(0)), tags: Tags.cleared((size + 63) / 64) }
 }
 
 // Returns the address of the `size` bytes at `offset` from a pointer, if it may be used on them.
@@ -54,20 +55,6 @@ internal inline fn Memory.locate_slot(
   at
 }
 
-internal fn Memory.is_tagged(self, slot: Size) -> Bool {
-  require slot * slot_size < @bytes.size
-
-  has_tag(@tags, slot)
-}
-
-fn has_tag(tags: [u8], slot: Size) -> Bool {
-  require slot < 8 * tags.size
-
-  (tags[slot >> 3] & tag_mask(slot)) != 0
-}
-
-fn tag_mask(slot: Size) -> u8 { u8(1) << (slot & 7) }
-
 // Numbers are little-endian, and needn't be aligned. One of under 8 bytes is unsigned.
 internal inline fn Memory.load_number(self, at: Address, width: Width) -> Int {
   require at + width <= @bytes.size
@@ -90,8 +77,8 @@ internal inline fn Memory.store_number(edit self, at: Address, width: Width, num
   }
 
   // An unaligned number can straddle two slots.
-  @clear_tag(at / slot_size)
-  @clear_tag((at + width - 1) / slot_size)
+  @tags.set(at / slot_size, false)
+  @tags.set((at + width - 1) / slot_size, false)
   match width {
     1 => @bytes[at] = u8.wrap(number)
     2 => @bytes.store_le16(at, u16.wrap(number))
@@ -100,7 +87,7 @@ internal inline fn Memory.store_number(edit self, at: Address, width: Width, num
   }
 
   prove every slot in 0..@bytes.size / 8 {
-    if @is_tagged(slot) { @bits_in(slot) == (old self).bits_in(slot) }
+    if @tags.has(slot) { @bits_in(slot) == (old self).bits_in(slot) }
   }
 }
 
@@ -115,28 +102,21 @@ internal fn Memory.store_bytes(edit self, at: Address, contents: [u8]) {
   for slot in at / slot_size..end.ceil_div(slot_size) {
     invariant @only_lost_tags_in(old self, at, slot * slot_size)
 
-    @clear_tag(slot)
+    @tags.set(slot, false)
   }
 
   @bytes[at..end].copy_from(contents)
 }
 
-inline fn Memory.clear_tag(edit self, slot: Size) {
-  require slot * slot_size < @bytes.size
-  claim @only_lost_tags_in(old self, slot * slot_size, (slot + 1) * slot_size)
-
-  @tags[slot >> 3] &= ~tag_mask(slot)
-}
-
 internal inline fn Memory.load_slot(self, at: Address) -> Value {
   require at % slot_size == 0, at + slot_size <= @bytes.size
-  claim (result is :pointer(_)) == @is_tagged(at / slot_size)
+  claim (result is :pointer(_)) == @tags.has(at / slot_size)
   claim every right: Right {
     if @lacks(right) { result.lacks(right) }
   }
 
   bits = @bytes.load_le64(at)
-  if not @is_tagged(at / slot_size) { return :number(Int.wrap(bits)) }
+  if not @tags.has(at / slot_size) { return :number(Int.wrap(bits)) }
   :pointer(Pointer.from_bits(bits) else panic("a tagged slot always holds a pointer's bits"))
 }
 
@@ -150,20 +130,20 @@ internal inline fn Memory.store_slot(edit self, at: Address, stored: Value) {
 
   match stored {
     :number(number) => {
-      @clear_tag(at / slot_size)
+      @tags.set(at / slot_size, false)
       @bytes.store_le64(at, u64.wrap(number))
     }
     :pointer(genuine) => {
       proof pointer.bits_read_back(genuine)
       @bytes.store_le64(at, genuine.bits())
       prove @bits_in(at / 8) == genuine.bits()
-      @tags[(at / slot_size) >> 3] |= tag_mask(at / slot_size)
+      @tags.set(at / slot_size, true)
     }
   }
 
   prove every slot in 0..@bytes.size / 8 {
     if slot != at / 8 {
-      @bits_in(slot) == (old self).bits_in(slot) and @is_tagged(slot) == (old self).is_tagged(slot)
+      @bits_in(slot) == (old self).bits_in(slot) and @tags.has(slot) == (old self).tags.has(slot)
     }
   }
 }
@@ -194,11 +174,12 @@ internal fn Memory.copy_block(edit self, from: Address, to: Address, size: Lengt
 
 // A slot that's filled from just one other gets its tag. Any other slot that's written loses its
 // own, or a program could forge a pointer out of pieces.
-fn copy_tags(edit tags: [u8], from: Address, to: Address, size: Length) {
-  require size > 0, from + size <= 64 * tags.size, to + size <= 64 * tags.size
+fn copy_tags(edit tags: Tags, from: Address, to: Address, size: Length) {
+  require size > 0, from + size <= slot_size * tags.size(), to + size <= slot_size * tags.size()
+  claim tags.size() == (old tags).size()
   claim every slot: Size {
-    if slot < 8 * tags.size {
-      has_tag(tags, slot) == tag_after_copy(old tags, slot, from, to, size)
+    if slot < tags.size() {
+      tags.has(slot) == tag_after_copy(old tags, slot, from, to, size)
     }
   }
 
@@ -206,12 +187,12 @@ fn copy_tags(edit tags: [u8], from: Address, to: Address, size: Length) {
   for done in 0..end - first {
     invariant every slot: Size {
       is_done = if to <= from { first <= slot < first + done } else { end - done <= slot < end }
-      if slot < 8 * tags.size {
-        has_tag(tags, slot)
+      if slot < tags.size() {
+        tags.has(slot)
           == if is_done {
             tag_after_copy(old tags, slot, from, to, size)
           } else {
-            has_tag(old tags, slot)
+            (old tags).has(slot)
           }
       }
     }
@@ -220,11 +201,7 @@ fn copy_tags(edit tags: [u8], from: Address, to: Address, size: Length) {
     slot = if to <= from { first + done } else { end - 1 - done }
     source = slot * slot_size - to + from
     is_whole = source % slot_size == 0 and from <= source <= from + size - slot_size
-    if is_whole and has_tag(tags, source / slot_size) {
-      tags[slot >> 3] |= tag_mask(slot)
-    } else {
-      tags[slot >> 3] &= ~tag_mask(slot)
-    }
+    tags.set(slot, is_whole and tags.has(source / slot_size))
   }
 }
 
@@ -235,16 +212,17 @@ internal fn Memory.revoke(edit self, range: Bounds) {
     if (old self).lacks(right) { @lacks(right) }
   }
 
-  // One test skips the eight slots that share a byte of tags, if none holds a pointer.
-  for group in 0..@tags.size {
-    invariant @only_revoked_below(8 * group, old self, range.base, range.top)
+  // One test skips a whole group of slots, if none holds a pointer.
+  for group in 0..@tags.groups.size {
+    invariant @only_revoked_below(group_size * group, old self, range.base, range.top)
 
-    if @tags[group] == 0 { continue }
-    for slot in 8 * group..min(8 * group + 8, @bytes.size / slot_size) {
+    if not @tags.has_any_in(group) { continue }
+    first = group_size * group
+    for slot in first..min(first + group_size, @bytes.size / slot_size) {
       invariant @only_revoked_below(slot, old self, range.base, range.top)
 
       if @load_slot(slot * slot_size) is :pointer(held) and held.is_revoked_by(range) {
-        @clear_tag(slot)
+        @tags.set(slot, false)
       }
     }
   }

@@ -94,7 +94,7 @@ test "a copy reaches the last bytes of a memory that ends partway through a slot
   memory.copy_block(0, 56, 11)
   memory.copy_block(67, 67, 0)
   expect memory.bytes[56..] == memory.bytes[..11]
-  expect memory.load_slot(56) == :pointer(sample()) and not memory.is_tagged(8)
+  expect memory.load_slot(56) == :pointer(sample()) and not memory.tags.has(8)
 }
 
 test "numbers are little-endian, and short ones are unsigned" {
@@ -103,4 +103,6 @@ test "numbers are little-endian, and short ones are unsigned" {
   expect [1, 2, 4, 8].map(width => memory.load_number(1, width)) == [0xfe, 0xfffe, 0xffff_fffe, -2]
 }
 
-test "tags take one bit for each slot" { expect Memory.new(4096).tags.size * 8 == 4096 / slot_size }
+test "tags take one bit for each slot" {
+  expect Memory.new(4096).tags.groups.size * 8 == 4096 / slot_size
+}

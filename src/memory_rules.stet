@@ -21,7 +21,7 @@ internal spec fn Memory.only_changed_in(self, before: Memory, start: Int, end: I
     and (every at in 0..@bytes.size { start <= at < end or @bytes[at] == before.bytes[at] })
     and every slot: Size {
       if @has_slot(slot) and not overlaps(slot, start, end) {
-        @is_tagged(slot) == before.is_tagged(slot)
+        @tags.has(slot) == before.tags.has(slot)
       }
     }
 }
@@ -33,9 +33,7 @@ internal spec fn Memory.agrees_in(self, other: Memory, start: Int, end: Int) -> 
       if start <= at < end { @bytes[at] == other.bytes[at] }
     })
     and every slot: Size {
-      if @has_slot(slot) and overlaps(slot, start, end) {
-        @is_tagged(slot) == other.is_tagged(slot)
-      }
+      if @has_slot(slot) and overlaps(slot, start, end) { @tags.has(slot) == other.tags.has(slot) }
     }
 }
 
@@ -43,7 +41,7 @@ internal spec fn Memory.agrees_in(self, other: Memory, start: Int, end: Int) -> 
 internal spec fn Memory.only_lost_tags_in(self, before: Memory, start: Int, end: Int) -> Bool {
   @bytes.size == before.bytes.size and every slot: Size {
     if @has_slot(slot) {
-      @is_tagged(slot) == (before.is_tagged(slot) and not overlaps(slot, start, end))
+      @tags.has(slot) == (before.tags.has(slot) and not overlaps(slot, start, end))
     }
   }
 }
@@ -56,8 +54,8 @@ internal spec fn Memory.only_revoked(self, before: Memory, start: Int, end: Int)
 spec fn Memory.only_revoked_below(self, limit: Int, before: Memory, start: Int, end: Int) -> Bool {
   @bytes == before.bytes and every slot: Size {
     if @has_slot(slot) {
-      @is_tagged(slot)
-        == (before.is_tagged(slot) and not (slot < limit and before.slot_lies_in(slot, start, end)))
+      @tags.has(slot)
+        == (before.tags.has(slot) and not (slot < limit and before.slot_lies_in(slot, start, end)))
     }
   }
 }
@@ -79,7 +77,7 @@ internal spec fn Memory.holds_copy(self, before: Memory, from: Int, to: Int, siz
       if source_slot(slot, from, to, size) is some(source) {
         @load_slot(8 * slot) == before.load_slot(8 * source)
       } else if overlaps(slot, to, to + size) {
-        not @is_tagged(slot)
+        not @tags.has(slot)
       }
     }
 }
@@ -90,9 +88,9 @@ spec fn source_slot(slot: Int, from: Int, to: Int, size: Int) -> Int? {
   if is_filled and from % 8 == to % 8 { slot + from / 8 - to / 8 } else { none }
 }
 
-spec fn tag_after_copy(tags: [u8], slot: Int, from: Int, to: Int, size: Int) -> Bool {
-  if source_slot(slot, from, to, size) is some(source) { return has_tag(tags, source) }
-  has_tag(tags, slot) and not overlaps(slot, to, to + size)
+spec fn tag_after_copy(tags: Tags, slot: Int, from: Int, to: Int, size: Int) -> Bool {
+  if source_slot(slot, from, to, size) is some(source) { return tags.has(source) }
+  tags.has(slot) and not overlaps(slot, to, to + size)
 }
 
 spec fn overlaps(slot: Int, start: Int, end: Int) -> Bool {
@@ -111,8 +109,6 @@ spec fn Memory.bits_in(self, slot: Int) -> u64 { @bytes.load_le64(8 * slot) }
 // No pointer that's stored here grants the right.
 internal spec fn Memory.lacks(self, right: Right) -> Bool {
   every slot in 0..@bytes.size / 8 {
-    not (@is_tagged(slot)
-      and Pointer.from_bits(@bits_in(slot)) is some(held)
-      and held.grants(right))
+    not (@tags.has(slot) and Pointer.from_bits(@bits_in(slot)) is some(held) and held.grants(right))
   }
 }

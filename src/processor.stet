@@ -238,6 +238,8 @@ inline fn Processor.step(edit self, edit memory: Memory) -> Next fails Cause {
         and was.explains_registers(instruction, old memory, @registers)
         and was.explains_code(instruction, @code)
     }
+  } by {
+    cases current?.opcode
   }
 
   // 4. What comes next. A jump to where there's no right to run faults at the jump, and only a
