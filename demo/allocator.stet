@@ -14,12 +14,16 @@ const first_link_at = used_at + 8
 const lengths_at = first_link_at + 8
 const state_size = lengths_at + 2 * (heap_size / 8 + 1)  // An empty object can start at the end.
 
+// Both calls have the opened state in r31 and the way back in r30, and may overwrite r27 to r29. An
+// offset is from the start of the state, so a pointer minus r31 is its offset.
+
 // Takes a size in r3, and returns a pointer to that many zeroed bytes there. A large object is
-// aligned and padded, so that its bounds are exact.
+// aligned and padded, so that its bounds are exact. r28 is the padded length throughout.
 const allocate = """
     padded_length r28, r3
     set r29, {first_link_at}
   search:
+    ; r27 is the offset of a link, and r29 is what that holds. A length is 4 bytes before its link.
     move r27, r29
     load32 r29, r31, r27
     beq r29, r0, carve
@@ -32,11 +36,15 @@ const allocate = """
     offset r29, r31, r29 - 4
     set r27, 0
   wipe:
+    ; r29 points to the object with the state's bounds, since its last slot may be only partly the
+    ; object's. r27 is how many bytes have been wiped.
     store64 r0, r29, r27
     add r27, r27, 8
     blt r27, r28, wipe
     jump record
   carve:
+    ; r29 points to the heap's first unused byte, and has just the heap's bounds, so a request that
+    ; doesn't fit traps. r27 is minus its address, and later the offset of the new object's end.
     narrow_exact r29, r31, {heap_size}
     load64 r3, r31, {used_at}
     offset r29, r29, r3
@@ -51,6 +59,8 @@ const allocate = """
     add r27, r27, r28
     store64 r27, r31, {used_at}
   record:
+    ; r27 is the object's offset, and then its entry's place among the lengths. That's 2 bytes for
+    ; each 8, and the object starts on a slot, so one shift divides exactly.
     sub r27, r3, r31
     shr r27, r27, 2
     store16 r28, r31, r27 + {lengths_at}
@@ -61,29 +71,41 @@ const allocate = """
 
 // Takes a pointer in r3, just as `allocate` returned it, and frees its object. It changes nothing
 // until every check has passed. The object joins the list last, so a client that's stopped partway
-// can't leave one that's both in use and on the list.
+// can't leave one that's both in use and on the list. r28 is the pointer's length throughout.
 const free = """
     get_length r28, r3
     narrow_exact r3, r3, r28  ; This traps if it's sealed, or its address isn't its base.
     beq r28, r0, refuse
+
+    ; r27 is the pointer's permissions, and r29 is those that every object has.
     get_permissions r27, r3
     get_permissions r29, r31
     bne r27, r29, refuse  ; It may be a key, or lent for reading.
+
+    ; r27 is the pointer's offset, which has to be below the heap's size, in r29.
     sub r27, r3, r31
     set r29, {heap_size}
     bgeu r27, r29, refuse
+
+    ; r27 becomes the place of its slot's entry, and r29 the length that's recorded there. A
+    ; client's pointer needn't start on a slot, so this rounds down to one first. A single shift by
+    ; 2 could give an odd place, and read half of one entry and half of the next.
     shr r27, r27, 3
     shl r27, r27, 1
     load16 r29, r31, r27 + {lengths_at}
     bne r29, r28, refuse
+
+    ; r29 points to the object with the state's bounds, so it may revoke it, and survives.
     sub r29, r3, r31
     offset r29, r31, r29
     revoke r29, r28
     store16 r0, r31, r27 + {lengths_at}
+
+    ; r27 is the list's first link, which the object takes over, and then the offset of its own.
     store32 r28, r29, 0
     load32 r27, r31, {first_link_at}
     store32 r27, r29, 4
-    sub r27, r29, r31 - 4
+    sub r27, r29, r31 - 4  ; This is r29 - (r31 - 4), which is the object's offset plus 4.
     store32 r27, r31, {first_link_at}
     set r29, 0
     set r31, 0
