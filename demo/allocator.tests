@@ -1,50 +1,25 @@
 import random
 import tether { Fault, Outcome }
 
-test "a large object can follow a small one, and can have any size" {
-  (size, length) = each((1024, 1024), (129, 130), (1001, 1008))
-  var runtime = Runtime.new()
-  _ = runtime.object(16)
-  _ = runtime.object(8)
-  expect runtime.object(size).bounds.length() == length
-}
-
-fn Runtime.request(edit self, size: Size) -> Outcome {
-  client = @machine.load_program(assemble("invoke r30, r1, r2\nhalt r3"))
-  @start(client, :number(size))
-  @machine.run(max_steps: 1000)
-}
-
-type Request = Int where 0 <= it <= heap_size
-
-test "each request gets an object of its own, until the heap is full" (sizes: [Request]) {
-  var runtime = Runtime.new()
-  :halted(:pointer(empty)) = runtime.request(0) else panic("a new heap had no room")
-  heap_top = empty.address + heap_size
-  var used_up_to = empty.address
-
-  for size in sizes {
-    if runtime.request(size) is :halted(:pointer(object)) {
-      expect object.address == object.bounds.base and object.address % 8 == 0
-      expect used_up_to <= object.bounds.base and object.bounds.top <= heap_top
-      expect size <= object.bounds.length() <= size + size / 64
-      used_up_to = object.bounds.top
-    } else {
-      // Aligning and padding each waste less than a granule, or a slot if that's larger.
-      expect used_up_to + size + 2 * max(size / 63, 8) > heap_top
-    }
-  }
-}
+const enough_steps = 10_000
 
 // Runs a client that has `argument` in r3.
-fn Runtime.run(edit self, lines: [Str], argument: Value, max_steps: Size = 10_000) -> Outcome {
+fn Runtime.run(
+  edit self,
+  lines: [Str],
+  argument: Value,
+  max_steps: Size = enough_steps,
+) -> Outcome {
   @start(@machine.load_program(assemble(lines.join("\n"))), argument)
   @machine.run(max_steps)
 }
 
+fn Runtime.request(edit self, size: Size, max_steps: Size = enough_steps) -> Outcome {
+  @run(["invoke r30, r1, r2", "halt r3"], :number(size), max_steps)
+}
+
 fn Runtime.object(edit self, size: Size) -> Pointer {
-  :halted(:pointer(object)) =
-    @run(["invoke r30, r1, r2", "halt r3"], :number(size)) else panic("the heap had no room")
+  :halted(:pointer(object)) = @request(size) else panic("the heap had no room")
   object
 }
 
@@ -61,6 +36,35 @@ fn Runtime.is_blank(self, object: Pointer) -> Bool {
     and List
       .filled_by(length / 8, slot => 8 * slot)
       .all(at => @machine.load_slot(object, at) == :number(0))
+}
+
+test "a large object can follow a small one, and can have any size" {
+  (size, length) = each((1024, 1024), (129, 130), (1001, 1008))
+  var runtime = Runtime.new()
+  _ = runtime.object(16)
+  _ = runtime.object(8)
+  expect runtime.object(size).bounds.length() == length
+}
+
+type Request = Int where 0 <= it <= heap_size
+
+test "each request gets an object of its own, until the heap is full" (sizes: [Request]) {
+  var runtime = Runtime.new()
+  :halted(:pointer(empty)) = runtime.request(0, 1000) else panic("a new heap had no room")
+  heap_top = empty.address + heap_size
+  var used_up_to = empty.address
+
+  for size in sizes {
+    if runtime.request(size, 1000) is :halted(:pointer(object)) {
+      expect object.address == object.bounds.base and object.address % 8 == 0
+      expect used_up_to <= object.bounds.base and object.bounds.top <= heap_top
+      expect size <= object.bounds.length() <= size + size / 64
+      used_up_to = object.bounds.top
+    } else {
+      // Aligning and padding each waste less than a granule, or a slot if that's larger.
+      expect used_up_to + size + 2 * max(size / 63, 8) > heap_top
+    }
+  }
 }
 
 test "one object's memory serves 10,000 requests, and is all zeros each time" {
@@ -167,13 +171,12 @@ test "any request of the same padded size reuses an object, even one that fills 
 
 test "freed memory serves no other size, even if the heap is otherwise full" {
   var runtime = Runtime.new()
-  request: [Str] = ["invoke r30, r1, r2", "halt r3"]
-  :halted(whole) = runtime.run(request, :number(4096), 5000) else panic("a new heap had no room")
+  :halted(whole) = runtime.request(4096, 5000) else panic("a new heap had no room")
   expect runtime.run(["invoke r30, r4, r2", "halt r0"], whole, 5000) == :halted(:number(0))
-  expect runtime.run(request, :number(16), 5000) is :faulted(trap)
+  expect runtime.request(16, 5000) is :faulted(trap)
     and trap.cause is :out_of_bounds(_)
     and runtime.sealed_allocate.bounds.covers(trap.pc, 8)
-  expect runtime.run(request, :number(4096), 5000) == :halted(whole)
+  expect runtime.request(4096, 5000) == :halted(whole)
 }
 
 test "neither call leaves the client a pointer of the allocator's" {
@@ -185,6 +188,17 @@ test "neither call leaves the client a pointer of the allocator's" {
   if runtime.machine.register(3) is :pointer(object) { expect object.bounds.length() == 16 }
 }
 
+// Abandons a client that was freeing `object` and asking for another, in a copy of the runtime.
+// `shelf` held a pointer to that object.
+fn Runtime.expect_one_owner(take self, object: Pointer, shelf: Pointer) {
+  is_kept = @machine.load_slot(shelf, 0) is :pointer(_)
+  is_given_again =
+    @machine.register(3) == :pointer(object) and not is_kept and @machine.register(31) is :number(_)
+  (first, second) = (@object(16), @object(16))
+  expect first != second and @is_blank(first) and @is_blank(second)
+  if is_kept or is_given_again { expect first != object and second != object }
+}
+
 test "a client that's stopped at any step leaves no object with two owners" {
   var runtime = Runtime.new()
   shelf = runtime.machine.allocate(8)
@@ -192,18 +206,17 @@ test "a client that's stopped at any step leaves no object with two owners" {
   runtime.machine.store_slot(shelf, 0, :pointer(object))
   runtime.machine.store_bytes(object, 0, "sixteen bytes ..")
 
-  // This skips most of the revoke's 1,025 steps, which all leave the same state.
-  limit = each(0..80)
   client = ["invoke r30, r4, r2", "set r3, 16", "invoke r30, r1, r2", "halt r0"]
-  _ = runtime.run(client, :pointer(object), if limit < 20 { limit } else { limit + 1015 })
+  var outcome = runtime.run(client, :pointer(object), max_steps: 0)
+  while outcome == :out_of_steps {
+    runtime.expect_one_owner(object, shelf)
 
-  is_kept = runtime.machine.load_slot(shelf, 0) is :pointer(_)
-  is_given_again = runtime.machine.register(3) == :pointer(object)
-    and not is_kept
-    and runtime.machine.register(31) is :number(_)
-  (first, second) = (runtime.object(16), runtime.object(16))
-  expect first != second and runtime.is_blank(first) and runtime.is_blank(second)
-  if is_kept or is_given_again { expect first != object and second != object }
+    // This runs one instruction, or pays half of what the revoke owes, which changes nothing else.
+    outcome = runtime.machine.run(max(1, runtime.machine.steps_owed() / 2))
+  }
+
+  expect outcome == :halted(:number(0))
+  runtime.expect_one_owner(object, shelf)
 }
 
 test "in any series of requests and frees, live objects stay apart and intact" (seed: u64) {
