@@ -147,7 +147,7 @@ For the host:
 
 The rules about an instruction start from its decoded form. That every valid instruction's bytes decode, and to the right opcode, is only tested.
 
-Apart from the one about slices, the proofs are about one call at a time, so they don't say that a module of yours keeps its secrets. They don't cover timing, or the host's running out of memory. The processor's claims are on `step` and `run` in src/processor.stet, and their terms are in src/processor_rules.stet. The one about slices is in src/machine_rules.stet.
+Apart from the one about slices, the proofs are about one call at a time, so they don't say that a module of yours keeps its secrets. They don't cover timing, or the host's running out of memory. The processor's claims are on `step` and `run` in src/processor.stet, and their terms are in src/processor_rules.stet. The one about slices is in src/slicing_proof.stet.
 
 ## What's only tested or checked
 - These are tested, by examples and by running random programs beside the plain model in tests/, with pointers of every size:

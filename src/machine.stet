@@ -1,6 +1,6 @@
 // A processor and its memory, as the host sees them. The host hands out the first pointers, and a
 // program can only derive others from those.
-part machine_rules
+part slicing_proof
 
 import ./bounds { Address, Bounds, Length, alignment_for, padded_length }
 import ./fault { Cause }

@@ -1,5 +1,6 @@
-// The terms that the processor's claims are stated in, and the proof that a read needs a right.
-// They repeat parts of `step` on purpose, so that a slip there doesn't change the claims too.
+// The terms that the claims about a step and a run are stated in, and last the proof that a read
+// needs a right. They repeat parts of the code on purpose, so that a slip there doesn't change the
+// claims too.
 part of processor
 
 // The instruction at `pc`, if the running code may run it and the bytes there are one.
@@ -294,55 +295,37 @@ fn Processor.stepped(self, memory: Memory) -> Stepped {
   Stepped { ending: :finished(next), cpu, memory: ram }
 }
 
-// The state that a run with this many steps left stops in, and how many it has left then. It pays
-// what's owed before anything else, and stops before an instruction that halts or faults.
-internal spec fn Processor.after(self, memory: Memory, left: Int) -> (Processor, Memory, Int) {
-  decreases left
+// A run's state, and how many steps it has left.
+internal spec data Progress { cpu: Processor, memory: Memory, steps_left: Int }
 
-  if left <= 0 { return (self, memory, 0) }
+// Where a run's next move leads. It pays what's owed before anything else, and otherwise runs one
+// instruction. There's no move if no steps are left, or the instruction halts or faults.
+internal spec fn Processor.next_move(self, memory: Memory, left: Int) -> Progress? {
+  if left <= 0 { return none }
   if @steps_owed > 0 {
     paid = min(@steps_owed, left)
-    return Processor { ..self, steps_owed: @steps_owed - paid }.after(memory, left - paid)
+    cpu = Processor { ..self, steps_owed: @steps_owed - paid }
+    return Progress { cpu, memory, steps_left: left - paid }
   }
 
   next = @stepped(memory)
-  match next.ending {
-    :finished(:go_to(pc)) => Processor { ..next.cpu, pc }.after(next.memory, left - 1)
-    :finished(:costly(pc, extra_steps)) =>
-      Processor { ..next.cpu, pc, steps_owed: extra_steps }.after(next.memory, left - 1)
-    else => (self, memory, left)
+  cpu = match next.ending {
+    :finished(:go_to(pc)) => Processor { ..next.cpu, pc }
+    :finished(:costly(pc, extra_steps)) => Processor { ..next.cpu, pc, steps_owed: extra_steps }
+    else => return none
   }
+
+  Progress { cpu, memory: next.memory, steps_left: left - 1 }
 }
 
-// A run with more steps goes on from where the shorter one ran out, or stops where it stopped.
-internal proof fn steps_add_up(cpu: Processor, memory: Memory, first: Int, more: Int) {
-  require first >= 0, more >= 0
-  decreases first
+// Where a run with this many steps left stops, which is when it has no next move.
+internal spec fn Processor.after(self, memory: Memory, left: Int) -> Progress {
+  decreases left
 
-  spec paused = cpu.after(memory, first)
-  claim identical(
-    cpu.after(memory, first + more),
-    if paused.2 == 0 {
-      paused.0.after(paused.1, more)
-    } else {
-      (paused.0, paused.1, paused.2 + more)
-    },
-  )
-
-  if first == 0 { return }
-  if cpu.steps_owed > 0 {
-    paid = min(cpu.steps_owed, first)
-    steps_add_up(Processor { ..cpu, steps_owed: cpu.steps_owed - paid }, memory, first - paid, more)
-    return
-  }
-
-  next = cpu.stepped(memory)
-  match next.ending {
-    :finished(:go_to(pc)) =>
-      steps_add_up(Processor { ..next.cpu, pc }, next.memory, first - 1, more)
-    :finished(:costly(pc, steps_owed)) =>
-      steps_add_up(Processor { ..next.cpu, pc, steps_owed }, next.memory, first - 1, more)
-    else => {}
+  if @next_move(memory, left) is some(moved) {
+    moved.cpu.after(moved.memory, moved.steps_left)
+  } else {
+    Progress { cpu: self, memory, steps_left: max(left, 0) }
   }
 }
 
@@ -358,8 +341,9 @@ internal spec fn Processor.ended_run(
   steps: Int,
 ) -> Bool {
   passed = if outcome is :halted(_) { steps - 1 } else { steps }
+  here = Progress { cpu: self, memory, steps_left: max_steps - passed }
   passed >= 0
-    and identical(earlier.after(earlier_memory, max_steps), (self, memory, max_steps - passed))
+    and identical(earlier.after(earlier_memory, max_steps), here)
     and (passed == max_steps) == (outcome == :out_of_steps)
     and match outcome {
       :halted(answer) => @current(memory) is some(instruction)
