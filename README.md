@@ -1,7 +1,8 @@
 # tether
-An invented capability processor, as a Stet package, for testing a safe runtime on hardware that checks every pointer. A 64-bit pointer carries its own compressed bounds, and a hidden tag marks it as genuine, at one bit for each 8 bytes of memory. An access that's out of range, or through a forged address, traps at once.
+tether is a Stet package that simulates an invented processor, which checks every pointer. It's for authors of safe runtimes who want to test an allocator, a garbage collector or a sandbox on such hardware. You give it a program's bytes, and it returns the program's result, or a fault that names the instruction that went wrong. An access that's out of range, or through a forged address, traps at once.
 
-Add it to your program with `stet add PATH/TO/tether local/tether`.
+## Running a program
+Add the package to your project with `stet add PATH/TO/tether local/tether`. Then `tether.assemble` turns assembly text into bytes, and `tether.run` runs them on a new machine, with the register r1 pointing to `data_size` zeroed bytes.
 
 ```stet
 import local/tether
@@ -26,58 +27,105 @@ fn main() {
 fault at 0x20: out of bounds: 8 bytes at 0x39, outside 0x30..0x40
 ```
 
-demo/main.stet is a protected allocator, which frees and reuses objects, with clients that attack it. A use after free and a double free are among them. To try it, run `stet build demo/main.stet -o tmp/demo && tmp/demo`.
+For a longer example, demo/allocator.stet is a protected allocator that frees and reuses objects, and demo/main.stet attacks it, with a use after free and a double free among others. To try it, run `stet build demo/main.stet -o tmp/demo && tmp/demo`.
+
+## The main ideas
+- The **host** is your Stet program. It's trusted, and it hands out the first pointers. A program on the processor can only derive others from those.
+- A **pointer** is 64 bits that hold an address, the range of bytes that it may reach, and its permissions to load, store or execute. That range is its **bounds**. They're compressed, so a large object's bounds may be rounded outward.
+- A hidden **tag** marks a pointer as genuine. Memory has one tag bit for each **slot** of 8 aligned bytes, and writing ordinary data to any byte of a slot clears it.
+- A **sealed** pointer can be passed around, but not used or changed. Sealing takes a **key**, which is a special pointer that the host hands out. Only a **protected call** opens a seal, as it enters the code that was sealed with the same one. That's how a module keeps its state from its callers.
+- **Revoking** a range of memory takes back the pointers to it, wherever they are in the machine. That's how an allocator stops a use after free.
+- A run is limited to a number of **steps**. Most instructions use one, but revoking and copying use more.
+
+## What you can rely on
+The compiler proves these for every program:
+- A program can't load, store or run a byte unless it uses a genuine, unsealed pointer that allows it.
+- A derived pointer never reaches beyond its parent's range, even after rounding, and never gains a permission. A request for exact bounds gets them, or traps.
+- Overwriting any byte of a stored pointer with ordinary data clears its tag, and only a protected call opens a seal.
+- After a revoke, the machine holds no pointer to bytes wholly inside the range.
+- An instruction that faults changes nothing. A run can't panic, and never counts more steps than its limit.
+
+The results of arithmetic, where a jump goes, which cause a fault has, the assembler's output and the demo's allocator are only tested. Nothing proves that a module of yours keeps its secrets. The last two sections of this page have the full lists.
+
+## Limits and pitfalls
+### In the host
+- **Use each pointer only on the machine that made it.** Nothing checks this, and on another machine it reaches whatever has the same address or seal. A program's result may be a pointer too, so pass on only its `as_number()`.
+- **Revoking doesn't reach the copies that the host keeps outside the machine.** They still work, even if they're passed back in.
+- **A machine has at most 4,064 MiB of memory,** and the host's `allocate` never reuses any, revoked or not. In JavaScript and WebAssembly, with default options, 1,000 MiB of data works, but 2,100 MiB aborts the call instead of failing with `OutOfMemory`.
+- **Even a run of one step can take seconds on a large machine,** since a revoke or a copy always finishes once it has begun.
+- **Passing `Machine.start` more than 31 arguments panics.**
+
+### With bounds and permissions
+- **An allocation may be padded** to a length that has exact bounds, and using the padding doesn't trap.
+- **`narrow` can round down over a header.** If you skip an object's first 8 bytes and narrow to the next 1,024, the new pointer may still reach those 8. Use `narrow_exact`, which traps instead of rounding.
+- **A read-only pointer can load a writable one** that's stored in its bytes, since a pointer that's loaded keeps its own permissions.
+- **A copy can lose pointers, with no trap.** A pointer only comes along if all 8 of its bytes are in the block, and the source and the destination differ by a multiple of 8.
+
+### In calls
+- **A call clears no registers,** even if it's protected. A module should clear its own before it returns.
+- **A return pointer isn't sealed,** and has the bounds and permissions of the caller's code, so the callee can move it and return somewhere else in that code. To keep those private, link to r0, and pass a sealed pair to be called back through.
+
+### In revoking
+- **A revoke has to cover a rounded pointer's whole bounds.** If a request for 1,001 bytes was rounded to 1,008, then revoking 1,000 leaves that pointer working on all of them.
+- **A sealed handle of length 0 outlives its object,** since an empty pointer is never revoked. A protected call still opens it, so give each handle at least one byte.
+- **A borrower that may store can revoke others' pointers to parts of its loan,** even if they're sealed, or stored out of its reach.
+- **Wipe memory after you revoke it, and before you reuse it.** Revoking takes back the pointers *to* a range, and not those that are stored *in* it. One that reaches outside the range still loads, so the next owner could get another object, or the allocator's whole heap. Storing zeros over all of the object, with its padding, clears those pointers and the last owner's data. The demo does that.
+
+### In the demo's allocator
+- **It reuses memory only for the same padded size.** So once all of its 4,096 bytes have been given out and freed as one object, a request for 16 traps.
+- **Whoever holds an unsealed pointer that may load and store, and whose bounds are the whole object, can free it,** whatever its address. A borrower can move a pointer back, and it then can't be told from the original. To lend an object safely, do all of these:
+  - Drop the permission to load or to store with `restrict`, or lend only a part with `narrow_exact`. Don't use `narrow`, since rounding can widen a part to the whole, as it does the last 2,040 of 2,048 bytes.
+  - Leave no pointer to the whole object in what the borrower may read, and none that leads to one. It can load any pointer that's stored there, with that pointer's own permissions.
+  - Leave none in a register either, unless it's sealed with a key that the borrower doesn't have. A call clears no registers.
 
 ## Machines
-Use a `Machine` to run several modules together, to pause a program, or to look at its state. The host is trusted, and hands out the first pointers.
-
-**Use each pointer only on the machine that made it.** Nothing checks this, and on another machine it reaches whatever has the same address or seal. A program's result may be a pointer too, so pass on only its `as_number()`.
+Use a `Machine` to run several modules together, to pause a program, or to look at its state.
 
 | Call | What it does |
 |-|-|
 | `Machine.new(size)`, `Machine.with_room_for(sizes)` | Makes a machine with up to 4,064 MiB of memory. |
-| `load_program(bytes)` | Returns a pointer that can only run the program. One of over 128 instructions may be padded with zeros, which trap if they're run. |
-| `allocate(size)` | Returns a pointer to zeroed memory of its own, padded to a length that has exact bounds. Using the padding doesn't trap. Pass `is_executable: true` for generated code. |
-| `new_key(count)` | Returns a key to `count` unused seals, or by default to one. There are 255 in all. |
-| `start(entry, arguments)` | Puts the arguments in r1 and up, and clears the other registers and any steps that are owed. |
+| `load_program(bytes)` | Returns a pointer that can only run the program. A program of over 128 instructions may be padded with zeros, which trap if they're run. |
+| `allocate(size)` | Returns a pointer to zeroed memory of its own, padded to a length that has exact bounds. Pass `is_executable: true` for generated code. |
+| `new_key(count)` | Returns a key to `count` unused seals, or by default to one. A machine has 255 seals in all. |
+| `start(entry, arguments)` | Gets ready to run `entry`. It puts the arguments in r1 and up, and clears the other registers and any steps that are owed. |
 | `run(max_steps)` | Returns `:halted(value)`, `:faulted(fault)` or `:out_of_steps`. After the last, call it again to go on. |
 | `revoke(pointer)` | Revokes the pointer's whole bounds, between runs. Any one permission to load, store or execute is enough, so it can withdraw a program, and it uses no steps. It refuses a sealed pointer, a key, and a pointer with no permissions, which may once have been a key. |
-| `register(n)`, `pc()`, `steps()` | Show the processor's state, and how many steps the last run used. Each instruction that finishes is one, but a `revoke` or a `copy_block` can be more. |
+| `register(n)`, `pc()`, `steps()` | Show the processor's state, and how many steps the last run used. |
 | `steps_owed()` | Shows how many steps have to be paid before the next instruction. `run(machine.steps_owed() + 1)` runs exactly one. |
 | `load_bytes`, `store_bytes`, `load_slot`, `store_slot` | Reach memory through a pointer, with the same checks as a program. |
 
-**A program gets no further in slices than in one run of the same total.** A `revoke` or a `copy_block` with too few steps left still finishes, and the rest are owed. Later runs pay those before anything else, and count them in their steps, within their limits. A run that has none left after paying is out of steps, and runs no instruction. A refused `start` and the host's `revoke` leave what's owed alone.
-
-**Revoking doesn't reach the copies that the host keeps outside the machine.** They still work, even if they're passed back in. `allocate` never reuses memory, revoked or not.
-
 The host derives pointers with `offset_by`, `narrowed`, `narrowed_exactly`, `restricted` and `sealed_with`. A `Fault` has the instruction's address as `pc`, and one of the causes in src/fault.stet.
+
+### Steps
+Each instruction that finishes uses one step. A `revoke` uses one more for each whole 64 bytes of the machine's memory, and a `copy_block` uses one more for each whole 64 bytes of its length.
+
+A program gets no further in slices than in one run of the same total. A `revoke` or a `copy_block` with too few steps left still finishes, and the rest are owed. Later runs pay those before anything else, and count them in their steps, within their limits. A run that has none left after paying is out of steps, and runs no instruction. A refused `start` and the host's `revoke` leave what's owed alone.
+
+### Speed
+bench/main.stet measures about 150 to 400 million instructions a second on one core of a shared server. Filling the largest memory with 528 million pointers and following them all takes about 25 seconds. One `revoke` there takes about 3 seconds, or 0.1 if memory holds few pointers. Copying all of it takes about 2.
 
 ## Pointers
 | Bits | 63–56 | 55–52 | 51–41 | 40–32 | 31–0 |
 |-|-|-|-|-|-|
 | Field | seal, or 0 | permissions | length | part of the base | address |
 
-The permissions are load (1), store (2), execute (4) and seal (8). They cover only the pointer's own bytes, so a read-only pointer can load a writable one that's stored there.
+The permissions are load (1), store (2), execute (4) and seal (8). They cover only the pointer's own bytes, and apply to numbers and pointers alike.
 
-**Bounds** lie on multiples of a *granule*, the smallest power of two that makes the object fewer than 128 granules long. So an object of under 128 bytes can start and end anywhere, one of 1,000 bytes has a granule of 8, and one of 1 MiB has a granule of 16 KiB. The address may leave the bounds, within a window of 512 granules that starts 128 below the base. Moving it out of that window, or out of the address space, traps.
+### Bounds
+Bounds lie on multiples of a *granule*, the smallest power of two that makes the object fewer than 128 granules long. So an object of under 128 bytes can start and end anywhere, one of 1,000 bytes has a granule of 8, and one of 1 MiB has a granule of 16 KiB. The address may leave the bounds, within a window of 512 granules that starts 128 below the base. Moving it out of that window, or out of the address space, traps.
 
-**A sealed pointer** can be copied, stored and inspected, but not used or changed. A *key* is a pointer with permission to seal, whose address is the seal's number. A module seals its entry point and its private object with one key, and hands out both. `invoke` opens the pair and enters the module in one step. It clears no registers, so the module should clear its own before it returns. A return pointer isn't sealed, and has the bounds and permissions of the caller's code. To keep those private, link to r0, and pass a sealed pair to be called back through.
+### Seals
+A sealed pointer can be copied, stored and inspected, but not used or changed. A key is a pointer with permission to seal, whose address is the seal's number. A module seals its entry point and its private object with one key, and hands out both. `invoke` is the protected call, which opens the pair and enters the module in one step.
 
-**Revoking** a range takes back every pointer whose bounds lie wholly inside it, in every register and all of memory, whatever its address, permissions or seal. That clears its tag and changes no byte, so a register is left with its address, as a number. A pointer that reaches any byte outside the range stays valid, as do one of length 0 and a key. Pointers that are derived afterwards work as usual. If the running code's own pointer is revoked, the next instruction faults as not a genuine pointer, until the host starts a program again.
+### Revoking
+Revoking a range takes back every pointer whose bounds lie wholly inside it, in every register and all of memory, whatever its address, permissions or seal. That clears its tag and changes no byte, so a register is left with its address, as a number. A pointer that reaches any byte outside the range stays valid, as do one of length 0 and a key. Pointers that are derived afterwards work as usual. If the running code's own pointer is revoked, the next instruction faults as not a genuine pointer, until the host starts a program again.
 
-A program can revoke only through an unsealed pointer that may store, and only a range with exact bounds that's inside that pointer's and isn't all of them. So an allocator or a lender has to keep a wider pointer than the one that it gives out. A `revoke` uses one step, plus one for each whole 64 bytes of the machine's memory.
+A program can revoke only through an unsealed pointer that may store, and only a range with exact bounds that's inside that pointer's and isn't all of them. So an allocator or a lender has to keep a wider pointer than the one that it gives out.
 
-**Copying** a block with `copy_block` brings its pointers along, with the same address, bounds, permissions and seal. Numbers stay numbers. Neither address nor the length has to be a multiple of 8, and if the blocks overlap, the result is as if the whole source had been read first. **But a pointer only comes along if all 8 of its bytes are in the block, and the two addresses differ by a multiple of 8.** Otherwise its bytes arrive as ordinary data, with no trap, and clear the tag of each slot that they touch. A tag there would forge a pointer.
+### Copying
+Copying a block with `copy_block` brings its pointers along, with the same address, bounds, permissions and seal. Numbers stay numbers. Neither address nor the length has to be a multiple of 8, and if the blocks overlap, the result is as if the whole source had been read first. If a pointer is only partly in the block, or lands across two slots, its bytes arrive as ordinary data, and clear the tag of each slot that they touch. A tag there would forge a pointer.
 
-A copy traps unless its source is an unsealed pointer that may load every byte, and its destination is one that may store them. If both are at fault, the cause is the source's. A negative length is out of bounds, and a copy of 0 bytes makes the same checks and changes nothing. A copy uses one step, plus one for each whole 64 bytes of its length.
-
-## Allocators
-**Wipe memory after you revoke it, and before you reuse it.** Revoking takes back the pointers *to* a range, and not those that are stored *in* it. One that reaches outside the range still loads, so the next owner could get another object, or the allocator's whole heap. Storing zeros over all of the object, with its padding, clears those pointers and the last owner's data. The demo does that.
-
-**Whoever holds an unsealed pointer that may load and store, and whose bounds are the whole object, can free it** in the demo, whatever its address. A borrower can move a pointer back, and it then can't be told from the original. To lend an object safely:
-- Drop the permission to load or to store with `restrict`, or lend only a part with `narrow_exact`. Don't use `narrow`, since rounding can widen a part to the whole, as it does the last 2,040 of 2,048 bytes.
-- Leave no pointer to the whole object in what the borrower may read, and none that leads to one. It can load any pointer that's stored there, with that pointer's own permissions.
-- Leave none in a register either, unless it's sealed with a key that the borrower doesn't have. A call clears no registers.
+A copy traps unless its source is an unsealed pointer that may load every byte, and its destination is one that may store them. If both are at fault, the cause is the source's. A negative length is out of bounds, and a copy of 0 bytes makes the same checks and changes nothing.
 
 ## Instructions
 The registers r0 to r31 each hold a 64-bit number or a pointer, and r0 is always 0. Wherever a number is needed, a pointer counts as its address. Numbers wrap, and are little-endian in memory.
@@ -91,7 +139,7 @@ An instruction is 8 aligned bytes: the opcode, the registers `x`, `y` and `z`, a
 | 03 | `set x, n` | Sets x to the number n. |
 | 10–16 | `add sub mul div divu rem remu x, y, n` | x = y op n. `u` means unsigned. Division rounds toward 0, and traps if n is 0. |
 | 17–1c | `bit_and bit_or bit_xor shl shr sar x, y, n` | x = y op n. Shifts use the low 6 bits of n, and `sar` keeps the sign. |
-| 20–25 | `beq bne blt bge bltu bgeu x, y, n` | Compares x with y, and may jump n bytes from this instruction. |
+| 20–25 | `beq bne blt bge bltu bgeu x, y, n` | Compares x with y, and may jump n bytes from this instruction. It checks its target only if it jumps. |
 | 26, 27 | `jump n`, `jump_to y` | Jumps within the running code's bounds, or to the pointer y. |
 | 28, 29 | `call x, n`, `call_to x, y` | The same, with a return pointer in x. |
 | 2a | `point_to x, n` | Points x to the code n bytes from this instruction. |
@@ -108,8 +156,6 @@ An instruction is 8 aligned bytes: the opcode, the registers `x`, `y` and `z`, a
 | 50 | `get_tag x, y` | x is 1 if y is a pointer, and otherwise 0. |
 | 51–54 | `get_base get_length get_permissions get_seal x, y` | Inspects the pointer y. |
 | 58, 59 | `padded_length alignment_for x, n` | The length and alignment that give an object of n bytes exact bounds. |
-
-bench/main.stet measures about 150 to 400 million instructions a second on one core of a shared server. Filling the largest memory with 528 million pointers and following them all takes about 25 seconds. One `revoke` there takes about 3 seconds, or 0.1 if memory holds few pointers. Copying all of it takes about 2.
 
 ## What's proved
 For every pointer:
@@ -158,4 +204,4 @@ Apart from the one about slices, the proofs are about one call at a time, so the
   - which cause a refused instruction has, and so that a copy's source is blamed first.
 - Random programs test that line endings make no difference to the assembler. Examples test its output, that `load_program` copies the program, and that an allocation which fits succeeds and is all zeros. Scripts in test/ use both ends of the largest machine, revoke and copy on it in one run and in slices, and check that the compiler stops a host from building or changing a pointer.
 - The demo's allocator is only tested, by examples, by random series of requests and frees, by random loans, and by stopping a client partway through its calls.
-- An argument's range is checked as you call, unless the compiler proves it. So passing `start` more than 31 arguments panics.
+- An argument's range is checked as you call, unless the compiler proves it.
